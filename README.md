@@ -1,0 +1,3 @@
+# Household Shelter Allocator
+
+Assigns whole households to the emergency shelters that they can reach when roads close.
