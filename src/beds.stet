@@ -110,8 +110,17 @@ pub fn Bedding.beds(self) -> Counts {
   })
 }
 
+pub spec fn has_beds_for(capacity: Counts, b: Bedding) -> Bool {
+  b.exact.standard <= capacity.standard
+    and b.exact.accessible + b.standard_in_accessible <= capacity.accessible
+    and b.exact.powered + b.standard_in_powered <= capacity.powered
+    and b.exact.both + b.accessible_in_both + b.powered_in_both + b.standard_in_both
+      <= capacity.both
+    and b.exact.pets <= capacity.pets
+}
+
 pub spec fn is_bedding_for(bedding: Bedding, people: Counts, capacity: Counts) -> Bool {
-  bedding.is_real() and bedding.people() == people and capacity.minus(bedding.beds()).is_real()
+  bedding.is_real() and bedding.people() == people and has_beds_for(capacity, bedding)
 }
 
 // Gives everyone the plainest bed that's left for them.
