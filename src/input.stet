@@ -1,0 +1,115 @@
+// Turns the text of the planner's four files into a Region.
+
+import unicode
+import ./beds { Counts }
+import ./region { Household, Region, Road, Scenario, Shelter }
+import ./sheet { Mistake, Row }
+
+pub type File = roads | shelters | households | scenarios
+pub data BadInput { file: File, mistake: Mistake }
+
+pub fn read(roads: Str, shelters: Str, households: Str, scenarios: Str) -> Region {
+  var places = Names {}, road_names = Names {}
+  all_roads = in_file(:roads, () => read_roads(roads, edit places, edit road_names))
+  Region {
+    places: places.spellings,
+    roads: all_roads,
+    shelters: in_file(:shelters, () => read_shelters(shelters, places)),
+    households: in_file(:households, () => read_households(households, places)),
+    scenarios: in_file(:scenarios, () => read_scenarios(scenarios, road_names)),
+  }
+}
+
+fn in_file<T>(file: File, parse: fn() -> T fails Mistake) -> T {
+  parse() catch mistake { fail BadInput { file, mistake } }
+}
+
+// Numbers names in the order that they first appear. Case is ignored, so that "Mill" and "mill"
+// don't become two places with no road between them.
+type Names { numbers: Map<Text, Int> = Map(), spellings: List<Text> = [] }
+
+fn Names.find(self, name: Str) -> Int? { try @numbers.get(unicode.name_key(name)) }
+
+fn Names.find_or_add(edit self, name: Str) -> Int {
+  if @find(name) is some(number) { return number }
+  @numbers[unicode.name_key(name)] = @spellings.size
+  @spellings.push(name)
+  @spellings.size - 1
+}
+
+// Reads a name that no earlier row has.
+fn Names.read_new(edit self, row: Row, column: Str) -> Text {
+  name = row.name(column)
+  if @find(name) is not none { fail row.mistake("{column} \"{name}\" is listed twice") }
+  _ = @find_or_add(name)
+  name
+}
+
+fn read_roads(text: Str, edit places: Names, edit names: Names) -> List<Road> {
+  sheet.rows(text, ["road", "from", "to", "km"]).map(row => Road {
+    name: names.read_new(row, "road"),
+    from: places.find_or_add(row.name("from")),
+    to: places.find_or_add(row.name("to")),
+    meters: row.meters("km"),
+  })
+}
+
+// A place that's on no road is refused, since a typo would otherwise look like being cut off.
+fn read_place(row: Row, places: Names) -> Int {
+  name = row.name("place")
+  places.find(name) else fail row.mistake("no road starts or ends at \"{name}\"")
+}
+
+fn rows_with_counts(text: Str, name_column: Str) -> List<Row> {
+  sheet.rows(text, [name_column, "place", "standard", "accessible", "powered", "both", "pets"])
+}
+
+fn read_counts(row: Row) -> Counts {
+  Counts {
+    standard: row.count("standard"),
+    accessible: row.count("accessible"),
+    powered: row.count("powered"),
+    both: row.count("both"),
+    pets: row.count("pets"),
+  }
+}
+
+fn read_shelters(text: Str, places: Names) -> List<Shelter> {
+  var names = Names {}
+  rows_with_counts(text, "shelter").map(row => Shelter {
+    name: names.read_new(row, "shelter"),
+    place: read_place(row, places),
+    capacity: read_counts(row),
+  })
+}
+
+fn read_households(text: Str, places: Names) -> List<Household> {
+  var names = Names {}
+  rows_with_counts(text, "household").map(row => {
+    name = names.read_new(row, "household")
+    people = read_counts(row)
+    if people.total() == 0 { fail row.mistake("household \"{name}\" has no people") }
+    Household { name, place: read_place(row, places), people }
+  })
+}
+
+// Each row closes one road. A row with no road declares a scenario and closes nothing.
+fn read_scenarios(text: Str, road_names: Names) -> List<Scenario> {
+  var names = Names {}, scenarios = List<Scenario>()
+  for row in sheet.rows(text, ["scenario", "closed_road"]) {
+    name = row.name("scenario")
+    number = names.find_or_add(name)
+    if number == scenarios.size { scenarios.push(Scenario { name, closed_roads: Set() }) }
+
+    road_name = row.text("closed_road")
+    if road_name.is_empty() { continue }
+    road = road_names.find(road_name) else fail row.mistake("there's no road \"{road_name}\"")
+    scenarios[number].closed_roads.add(road)
+  }
+
+  if scenarios.is_empty() {
+    fail Mistake { line: 1, message: "no scenario follows the header" }
+  }
+
+  scenarios
+}

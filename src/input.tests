@@ -1,0 +1,82 @@
+// Reads files that have these rows below their headers.
+fn read_rows(
+  roads: Str = "Quay,Dock,Hill,1.5",
+  shelters: Str = "",
+  households: Str = "",
+  scenarios: Str = "calm,",
+) -> Region {
+  read(
+    "road,from,to,km\n{roads}",
+    "shelter,place,standard,accessible,powered,both,pets\n{shelters}",
+    "household,place,standard,accessible,powered,both,pets\n{households}",
+    "scenario,closed_road\n{scenarios}",
+  )
+}
+
+fn complaint(attempt: fn() -> Region fails BadInput) -> Text {
+  _ = attempt() catch e { return "{e.file.name} {e.mistake.line}: {e.mistake.message}" }
+  "accepted"
+}
+
+test "the files are linked by name, whatever its case" {
+  expect read_rows(
+    roads: "Quay,Dock,Hill,1.5\nLane,HILL,Farm,2",
+    shelters: "Hall,hill,1,2,3,4,5",
+    households: "Ash,Farm,5,4,3,2,1",
+    scenarios: "flood,lane\ncalm,\nFlood,Quay\nflood,Quay",
+  )
+    == Region {
+      places: ["Dock", "Hill", "Farm"],
+      roads: [
+        Road { name: "Quay", from: 0, to: 1, meters: 1500 },
+        Road { name: "Lane", from: 1, to: 2, meters: 2000 },
+      ],
+      shelters: [
+        Shelter {
+          name: "Hall",
+          place: 1,
+          capacity: Counts { standard: 1, accessible: 2, powered: 3, both: 4, pets: 5 },
+        },
+      ],
+      households: [
+        Household {
+          name: "Ash",
+          place: 2,
+          people: Counts { standard: 5, accessible: 4, powered: 3, both: 2, pets: 1 },
+        },
+      ],
+      scenarios: [
+        Scenario { name: "flood", closed_roads: Set.of([0, 1]) },
+        Scenario { name: "calm", closed_roads: Set() },
+      ],
+    }
+}
+
+test "a name that's repeated is refused" {
+  expect complaint(() => read_rows(roads: "A,x,y,1\na,y,z,1"))
+    == `roads 3: road "a" is listed twice`
+  twice = "A,Hill,1,0,0,0,0\nA,Dock,1,0,0,0,0"
+  expect complaint(() => read_rows(shelters: twice)) == `shelters 3: shelter "A" is listed twice`
+  expect complaint(() => read_rows(households: twice))
+    == `households 3: household "A" is listed twice`
+}
+
+test "a name that's unknown is refused" {
+  lost = "A,Hil,1,0,0,0,0"
+  expect complaint(() => read_rows(shelters: lost)) == `shelters 2: no road starts or ends at "Hil"`
+  expect complaint(() => read_rows(households: lost))
+    == `households 2: no road starts or ends at "Hil"`
+  expect complaint(() => read_rows(scenarios: "flood,Key")) == `scenarios 2: there's no road "Key"`
+}
+
+test "a household needs a person, and a run needs a scenario" {
+  expect complaint(() => read_rows(households: "A,Hill,0,0,0,0,2"))
+    == `households 2: household "A" has no people`
+  expect complaint(() => read_rows(scenarios: "")) == "scenarios 1: no scenario follows the header"
+}
+
+test "any text is read or refused, without a panic" (rows: Text) {
+  _ = complaint(() => read_rows(roads: rows))
+  _ = complaint(() => read_rows(households: "A,Hill,{rows}"))
+  _ = complaint(() => read_rows(scenarios: rows))
+}

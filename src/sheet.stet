@@ -1,0 +1,71 @@
+// Reads a CSV file as people and spreadsheets write it, with mistakes reported by line.
+
+import csv
+import printf
+import unicode
+
+pub data Mistake { line: Int, message: Text }
+
+// One row's cells, trimmed, by column name.
+pub type Row { line: Int, cells: Map<Text, Text> }
+
+// Returns the rows that aren't blank. The header must have `columns`, and any others are ignored.
+pub fn rows(text: Str, columns: [Str]) -> List<Row> {
+  parse(text, columns) catch csv.ParseError(e) {
+    fail Mistake { line: e.line, message: "{e.kind.message()}" }
+  }
+}
+
+fn parse(text: Str, columns: [Str]) -> List<Row> {
+  var reader = csv.named_reader(text, ',')
+  reader.rename_columns(name => unicode.name_key(name))
+  if columns.first_where(column => not reader.names.has(column)) is some(missing) {
+    message = "there's no column \"{missing}\"; the header should be {columns.join(",")}"
+    fail Mistake { line: reader.line, message }
+  }
+
+  var found = List<Row>()
+  while reader.next() {
+    if reader.row.all(cell => cell.is_blank()) { continue }
+    var cells = Map<Text, Text>()
+    for column in columns {
+      cells[column] = unicode.trim(reader.get(column) else panic("the header was checked"))
+    }
+
+    found.push(Row { line: reader.line, cells })
+  }
+
+  found
+}
+
+pub fn Row.mistake(self, take message: Text) -> Mistake { Mistake { line: @line, message } }
+
+// The cell's text, made safe to print.
+pub fn Row.text(self, column: Str) -> Text {
+  printf.replace_control_chars(@cells.get(column) else panic("only listed columns are read"))
+}
+
+pub fn Row.name(self, column: Str) -> Text {
+  name = @text(column)
+  if name.is_empty() { fail @mistake("\"{column}\" is empty") }
+  name
+}
+
+// An empty cell isn't taken for 0, since it may mean that nobody asked about that need.
+pub fn Row.count(self, column: Str) -> Int {
+  text = @text(column)
+  if text.to_int() is some(number) and u32.of(number) is not none { return number }
+  fail @mistake("\"{column}\" must be a whole number from 0 to {u32.max_value()}, not \"{text}\"")
+}
+
+const max_km = 4_000_000  // The most whose meters fit in a u32, in round numbers.
+
+// Reads a length in kilometers, to the nearest meter.
+pub fn Row.meters(self, column: Str) -> u32 {
+  text = @text(column)
+  if text.to_float() is some(km) and 0.0 <= km <= F64(max_km) {
+    return u32((km * 1000.0).round().to_int() else panic("the range was checked"))
+  }
+
+  fail @mistake("\"{column}\" must be a number from 0 to {max_km}, not \"{text}\"")
+}

@@ -1,0 +1,34 @@
+fn only_row(cell: Str) -> Row { rows("x,other\n{cell},1", ["x"])[0] }
+
+test "a spreadsheet's export is read" {
+  found = rows("\u{feff}Note, Name \r\nhi,\" Ash, J \"\r\n,\r\n\r\nho,Bo\r\n", ["name"])
+  expect found.map(row => (row.line, row.text("name"))) == [(2, "Ash, J"), (5, "Bo")]
+}
+
+test "a broken file is refused at its line" {
+  expect rows("a\n", ["a", "b"]) fails Mistake {
+    line: 1,
+    message: "there's no column \"b\"; the header should be a,b",
+  }
+
+  expect rows("", ["a"]) fails Mistake { line: 1, .. }
+  expect rows("a,A\n", ["a"]) fails Mistake { line: 1, .. }
+  expect rows("a,b\n1,2\n3\n", ["a"]) fails Mistake { line: 3, .. }
+  expect rows("a\n\"x\n", ["a"]) fails Mistake { line: 2, message: "a quote isn't closed" }
+}
+
+test "a name can't be empty, or control the terminal" {
+  expect only_row(" ").name("x") fails Mistake { line: 2, message: "\"x\" is empty" }
+  expect only_row("a\u{1b}[2J").name("x") == "a\u{fffd}[2J"
+}
+
+test "a count is a whole number that isn't negative" {
+  expect only_row("0").count("x") == 0 and only_row("4294967295").count("x") == 4294967295
+  expect only_row(each("", "-1", "1.5", "two", "4294967296")).count("x") fails Mistake { .. }
+}
+
+test "a length is rounded to meters" {
+  expect only_row("1.23456").meters("x") == 1235 and only_row("0").meters("x") == 0
+  expect only_row("4000000").meters("x") == 4_000_000_000
+  expect only_row(each("", "-0.1", "nan", "inf", "4000001")).meters("x") fails Mistake { .. }
+}
