@@ -40,6 +40,7 @@ pub fn Counts.is_real(self) -> Bool {
 
 pub fn Counts.special(self) -> Int { @accessible + @powered + @both }
 pub fn Counts.total(self) -> Int { @standard + @special() }
+pub fn Counts.has_needs(self) -> Bool { @special() > 0 }
 
 // What a shelter can run out of. These overlap, since one bed can serve several needs.
 pub type Resource = both | accessible | powered | special | any_bed | pet_space

@@ -1,0 +1,61 @@
+// Small problems for the tests of several modules.
+
+import ./beds { Counts }
+import ./packing { Party, Problem }
+import ./region { Household, Region, Road, Scenario, Shelter }
+
+// Reads a letter for each bed or person: s is standard, a accessible, p powered and b both. A d is
+// a dog, or a space for one.
+pub fn counts(letters: Str) -> Counts {
+  Counts {
+    standard: letters.count("s"),
+    accessible: letters.count("a"),
+    powered: letters.count("p"),
+    both: letters.count("b"),
+    pets: letters.count("d"),
+  }
+}
+
+// Everyone lives in one place, and the shelters are in order of their distance from it.
+pub fn village(shelters: [Counts], households: [Counts]) -> Problem {
+  Problem {
+    parties: households.map(people => Party { people, home: 0 }),
+    capacities: shelters,
+    meters: [List.filled_by(shelters.size, shelter => shelter)],
+  }
+}
+
+// The same, given a word for each shelter and each household.
+pub fn problem(shelters: Str, households: Str) -> Problem {
+  village(shelters.words().map(word => counts(word)), households.words().map(word => counts(word)))
+}
+
+// A digit for each household's shelter, or a dash if it has none.
+pub fn picture(shelter_of: [Int?]) -> Text {
+  shelter_of.map(shelter => if shelter is some(number) { "{number}" } else { "-" }).join("")
+}
+
+// A road runs from the dock through the mill to the hill, and the flood closes its first stretch.
+// Ash is placed, Bell is turned away for want of a pet space, and Cole is cut off by the flood.
+pub fn valley() -> Region {
+  Region {
+    places: ["Dock", "Mill", "Hill"],
+    roads: [
+      Road { name: "Quay", from: 0, to: 1, meters: 500 },
+      Road { name: "Steps", from: 1, to: 2, meters: 1250 },
+    ],
+    shelters: [
+      Shelter { name: "Pier", place: 1, capacity: counts("s") },
+      Shelter { name: "Hall", place: 2, capacity: counts("sabb") },
+    ],
+    households: [
+      Household { name: "Ash", place: 1, people: counts("ssp") },
+      Household { name: "Bell", place: 2, people: counts("ad") },
+      Household { name: "Cole", place: 0, people: counts("s") },
+    ],
+    scenarios: [
+      Scenario { name: "flood", closed_roads: Set.of([0]) },
+      Scenario { name: "calm", closed_roads: Set() },
+    ],
+  }
+}
