@@ -1,0 +1,52 @@
+import ./fixtures { valley }
+
+test "a plan is written in full" {
+  region = valley()
+  var text = ""
+  write_plan(region, region.scenarios[0], plan.make(region, region.scenarios[0]), s => text.add(s))
+  expect text == """
+    == flood ==
+    Closed roads: Quay
+
+    Placed
+      Ash goes to Hall
+        beds: 1 standard, 1 accessible+powered in place of powered, 1 accessible in place of standard
+        route: Mill -[Steps]-> Hill (1.25 km)
+
+    Not placed
+      Bell (needs 1 accessible; 1 pet) fits no shelter that it can reach
+        Pier lacks accessible beds (1 needed, it has none) and pet spaces (1 needed, it has none)
+        Hall lacks pet spaces (1 needed, it has none)
+      Cole (needs 1 standard) is cut off: no open roads lead from Dock to a shelter
+
+    Capacity left  standard  accessible  powered  accessible+powered    pets
+      Pier           1 of 1      0 of 0   0 of 0              0 of 0  0 of 0
+      Hall           0 of 1      0 of 1   0 of 0              1 of 2  0 of 0
+
+
+    """
+}
+
+test "the summary counts households and people" {
+  region = valley()
+  var summary = Summary()
+  for scenario in region.scenarios { summary.add(region, scenario, plan.make(region, scenario)) }
+  expect summary.text() == """
+    == Summary ==
+    Households (people)  placed  turned away  cut off
+      flood               1 (3)        1 (1)    1 (1)
+      calm                2 (4)        1 (1)    0 (0)
+
+    """
+}
+
+test "a route lists each road and place, and a whole length keeps its zeros" {
+  expect route_text(valley(), Route { places: [0, 1, 2], roads: [0, 1], meters: 10_000 })
+    == "Dock -[Quay]-> Mill -[Steps]-> Hill (10 km)"
+  expect route_text(valley(), Route { places: [2], roads: [], meters: 0 }) == "already at Hill"
+}
+
+test "a lack says how much is left" {
+  expect lack_text(Lack { resource: :any_bed, needed: 4, left: 1, capacity: 30 })
+    == "beds (4 needed, 1 of 30 left)"
+}
