@@ -25,10 +25,13 @@ pub fn RoadMap.new(region: Region, scenario: Scenario) -> RoadMap {
   ends = open_roads.map(road => (region.roads[road].from, region.roads[road].to))
   lengths = open_roads.map(road => region.roads[road].meters)
   network = graph.Network.undirected(region.places.size, ends) else panic("roads end at places")
+
+  // allow(slow-guard): it checks a list of one start.
+  from_shelters = region.shelters.map(shelter => network.shortest_paths([shelter.place], lengths))
   RoadMap {
     districts: find_districts(region, network.graph.connected_components()),
     open_roads,
-    from_shelters: region.shelters.map(shelter => network.shortest_paths([shelter.place], lengths)),
+    from_shelters,
   }
 }
 
