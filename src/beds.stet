@@ -33,6 +33,16 @@ pub fn Counts.minus(self, other: Counts) -> Counts {
   }
 }
 
+pub fn Counts.times(self, n: Int) -> Counts {
+  Counts {
+    standard: @standard * n,
+    accessible: @accessible * n,
+    powered: @powered * n,
+    both: @both * n,
+    pets: @pets * n,
+  }
+}
+
 // Whether no part is negative.
 pub fn Counts.is_real(self) -> Bool {
   @standard >= 0 and @accessible >= 0 and @powered >= 0 and @both >= 0 and @pets >= 0

@@ -1,7 +1,7 @@
 // Small problems for the tests of several modules.
 
 import ./beds { Counts }
-import ./packing { Party, Problem }
+import ./packing { Packing, Party, Problem }
 import ./region { Household, Region, Road, Scenario, Shelter }
 
 // Reads a letter for each bed or person: s is standard, a accessible, p powered and b both. A d is
@@ -18,10 +18,12 @@ pub fn counts(letters: Str) -> Counts {
 
 // Everyone lives in one place, and the shelters are in order of their distance from it.
 pub fn village(shelters: [Counts], households: [Counts]) -> Problem {
+  numbers = List.filled_by(shelters.size, shelter => shelter)
   Problem {
     parties: households.map(people => Party { people, home: 0 }),
     capacities: shelters,
-    meters: [List.filled_by(shelters.size, shelter => shelter)],
+    meters: [numbers],
+    neighbors: numbers.map(shelter => numbers.filter(other => other != shelter)),
   }
 }
 
@@ -58,4 +60,14 @@ pub fn valley() -> Region {
       Scenario { name: "calm", closed_roads: Set() },
     ],
   }
+}
+
+// Puts each household in the shelter that a picture shows.
+pub fn packed(shelters: Str, households: Str, where_to: Str) -> Packing {
+  var packing = Packing(problem(shelters, households))
+  for party, mark in where_to.bytes {
+    if mark.to_digit(10) is some(shelter) { packing.place(party, Int(shelter)) }
+  }
+
+  packing
 }

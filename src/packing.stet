@@ -7,21 +7,26 @@ import ./beds { Counts }
 pub data Party { people: Counts, home: Int }
 
 pub data Problem {
-  parties: List<Party>,      // In the order of the households file.
-  capacities: List<Counts>,  // For each shelter.
-  meters: List<List<Int>>,   // From each home to each shelter.
+  parties: List<Party>,        // In the order of the households file.
+  capacities: List<Counts>,    // For each shelter.
+  meters: List<List<Int>>,     // From each home to each shelter.
+  neighbors: List<List<Int>>,  // For each shelter, the others, nearest first.
 }
 
 pub type Packing {
   pub readonly problem: Frozen<Problem>,
   pub readonly shelter_of: List<Int?>,  // For each party.
   pub readonly room: List<Counts>,      // Each shelter's beds minus its people.
+
+  // Each shelter's parties, grouped by size and needs. A group stays listed when it's empty.
+  pub readonly guests: List<Map<Counts, Set<Int>>>,
 }
 
 pub fn Packing.new(take problem: Problem) -> Packing {
   Packing {
     shelter_of: problem.parties.map(_ => none),
     room: problem.capacities,
+    guests: problem.capacities.map(_ => Map()),
     problem: Frozen.of(problem),
   }
 }
@@ -37,6 +42,26 @@ pub fn Packing.place(edit self, party: Int, shelter: Int) {
 
   @shelter_of[party] = shelter
   @room[shelter] = @room[shelter].minus(@people(party))
+  @guests[shelter].get_or_insert(@people(party), Set()).add(party)
+}
+
+pub fn Packing.remove(edit self, party: Int) {
+  shelter = @shelter_of[party] else panic("only a guest is removed")
+  people = @people(party)
+  @shelter_of[party] = none
+  @room[shelter] = @room[shelter].plus(people)
+  edit group = @guests[shelter].get(people) else panic("a guest is in a group")
+  _ = group.swap_remove(party)
+}
+
+// Of the parties at `from` that are made up of `people`, moves the one whose trip grows least,
+// or the last in the file if that's a tie.
+pub fn Packing.move_one(edit self, people: Counts, from: Int, to: Int) {
+  group = @guests[from].get(people) else panic("a move is from a group")
+  party = group.keys().min_by(party => (@meters(party, to) - @meters(party, from), -party))
+    else panic("a move is from a group that isn't empty")
+  @remove(party)
+  @place(party, to)
 }
 
 pub fn Packing.nearest_with_room(self, party: Int) -> Int? {

@@ -50,7 +50,16 @@ fn problem_of(region: Region, roads: RoadMap, district: District) -> Problem {
   }
 
   capacities = district.shelters.map(shelter => region.shelters[shelter].capacity)
-  Problem { parties, capacities, meters }
+  neighbors = List.filled_by(capacities.size, at => neighbors_of(region, roads, district, at))
+  Problem { parties, capacities, meters, neighbors }
+}
+
+fn neighbors_of(region: Region, roads: RoadMap, district: District, at: Int) -> List<Int> {
+  place = region.shelters[district.shelters[at]].place
+  List
+    .filled_by(district.shelters.size, other => other)
+    .filter(other => other != at)
+    .sorted_by(other => roads.meters(place, district.shelters[other]))
 }
 
 fn Plan.add_district(edit self, region: Region, roads: RoadMap, district: District) {

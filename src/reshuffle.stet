@@ -1,0 +1,183 @@
+// Makes room for one more household by moving others between shelters. Nobody loses their place.
+//
+// The newcomer is put in a shelter even though that overfills it. Then, while a shelter is
+// overfilled, one of its households has to move, and the search tries each in each other shelter.
+// Given enough steps, that finds room whenever any arrangement has it. But this is bin packing, so
+// the steps are limited, and a search that runs out of them says so.
+
+import ./beds { Counts }
+import ./packing { Packing }
+
+pub data Move { people: Counts, from: Int, to: Int }
+
+// After these moves, the newcomer fits in `shelter`.
+pub data Opening { shelter: Int, moves: List<Move> }
+
+pub fn Opening.apply(self, edit packing: Packing, newcomer: Int) {
+  for move in @moves { packing.move_one(move.people, move.from, move.to) }
+  packing.place(newcomer, @shelter)
+}
+
+pub type Verdict = found(Opening) | impossible | gave_up
+
+// A knock-on is a move into a shelter that has no room, so that somebody there has to move too.
+// `steps` is shared among the shelters that the newcomer might go to.
+type Effort { moves: Int, knock_ons: Int, steps: Int }
+
+const max_moves = 200  // This bounds the recursion.
+
+// Small changes come first. The first has no limit on steps, so a single move is never missed.
+const efforts = [
+  Effort { moves: 1, knock_ons: 0, steps: Int.max_value() },
+  Effort { moves: max_moves, knock_ons: 0, steps: 500_000 },
+  Effort { moves: 3, knock_ons: 1, steps: 2_000_000 },
+  Effort { moves: max_moves, knock_ons: 2, steps: 500_000 },
+  Effort { moves: max_moves, knock_ons: max_moves, steps: 2_000_000 },
+]
+
+pub fn find(packing: Packing, party: Int) -> Verdict { find_within(packing, party, efforts) }
+
+fn find_within(packing: Packing, party: Int, allowed: [Effort]) -> Verdict {
+  if packing.nearest_with_room(party) is some(shelter) {
+    return :found(Opening { shelter, moves: [] })
+  }
+
+  people = packing.people(party)
+  if not has_room_in_total(packing, people) { return :impossible }
+
+  var search = Search(packing)
+  candidates = List
+    .filled_by(packing.room.size, shelter => shelter)
+    .filter(shelter => search.firm_room[shelter].can_hold(people))
+    .sorted_by(shelter => packing.meters(party, shelter))
+  for effort in allowed {
+    search.was_cut_short = false
+    for shelter in candidates {
+      search.steps_left = effort.steps / candidates.size
+      if search.admit(people, shelter, effort) {
+        return :found(Opening { shelter, moves: search.moves })
+      }
+    }
+
+    if not search.was_cut_short { return :impossible }
+  }
+
+  :gave_up
+}
+
+// Whether there would be room if all the shelters were one.
+fn has_room_in_total(packing: Packing, people: Counts) -> Bool {
+  var total = Counts {}
+  for room in packing.room { total = total.plus(room) }
+  total.can_hold(people)
+}
+
+// Households of the same size and needs are interchangeable, so only their number is tracked.
+type Group { people: Counts, count: Int }
+
+// A household moves at most once. One that has moved, or has been tried everywhere else, is firm.
+type Search {
+  neighbors: [List<Int>],
+  room: List<Counts>,          // Each shelter's beds minus everyone in it. It may be overfilled.
+  firm_room: List<Counts>,     // The same for just the firm households, who always fit.
+  movable: List<List<Group>>,  // Each shelter's other households.
+  moves: List<Move> = [],
+  steps_left: Int = 0,
+  was_cut_short: Bool = false,
+}
+
+fn Search.new(packing: Packing) -> Search {
+  // The groups that came last are tried first, since they have the least need.
+  movable = packing.guests.map(guests => {
+    guests.map((people, parties) => Group { people, count: parties.size }).reversed()
+  })
+
+  Search {
+    neighbors: packing.problem.neighbors,
+    room: packing.room,
+    firm_room: packing.problem.capacities,
+    movable,
+  }
+}
+
+// This and the methods below return true as soon as no shelter is overfilled, with `moves` saying
+// how. If they return false, they've put everything back.
+fn Search.admit(edit self, people: Counts, shelter: Int, effort: Effort) -> Bool {
+  @arrive(people, shelter)
+  if @relieve(shelter, effort) { return true }
+  @undo_arrival(people, shelter)
+  false
+}
+
+fn Search.relieve(edit self, start: Int, effort: Effort) -> Bool {
+  shelter = @find_overfilled(start) else return true
+  resource = @room[shelter].shortage() else panic("it's overfilled")
+  firm_room = @firm_room[shelter]
+  var made_firm = List<(Int, Int)>()
+  for at in 0..@movable[shelter].size {
+    Group { people, count } = @movable[shelter][at]
+    @steps_left -= 1
+    if count == 0 or people.amount(resource) == 0 { continue }
+
+    @movable[shelter][at].count -= 1
+    if @send_away(people, shelter, start, effort) { return true }
+
+    // None of this group can leave. Keeping them here stops any arrangement being tried twice.
+    made_firm.push((at, count))
+    @movable[shelter][at].count = 0
+    @firm_room[shelter] = @firm_room[shelter].minus(people.times(count))
+    if @firm_room[shelter].shortage() is not none { break }
+  }
+
+  for (at, count) in made_firm { @movable[shelter][at].count = count }
+  @firm_room[shelter] = firm_room
+  false
+}
+
+fn Search.send_away(edit self, people: Counts, from: Int, start: Int, effort: Effort) -> Bool {
+  is_last_move = @moves.size + 1 == effort.moves
+  if @steps_left <= 0 or (is_last_move and @room[from].plus(people).shortage() is not none) {
+    @was_cut_short = true
+    return false
+  }
+
+  @room[from] = @room[from].plus(people)
+  for next in 0..@neighbors[from].size {
+    to = @neighbors[from][next]
+    @steps_left -= 1
+    if not @firm_room[to].can_hold(people) { continue }
+    knock_ons = effort.knock_ons - Int(not @room[to].can_hold(people))
+    if knock_ons < 0 or @moves.size == effort.moves or @steps_left <= 0 {
+      @was_cut_short = true
+      continue
+    }
+
+    @arrive(people, to)
+    @moves.push(Move { people, from, to })
+    if @relieve(start, Effort { ..effort, knock_ons }) { return true }
+    _ = @moves.pop()
+    @undo_arrival(people, to)
+  }
+
+  @room[from] = @room[from].minus(people)
+  false
+}
+
+// Only a shelter that somebody has arrived at can be overfilled.
+fn Search.find_overfilled(self, start: Int) -> Int? {
+  if @moves.last_where(move => @room[move.to].shortage() is not none) is some(move) {
+    return move.to
+  }
+
+  if @room[start].shortage() is none { none } else { start }
+}
+
+fn Search.arrive(edit self, people: Counts, shelter: Int) {
+  @room[shelter] = @room[shelter].minus(people)
+  @firm_room[shelter] = @firm_room[shelter].minus(people)
+}
+
+fn Search.undo_arrival(edit self, people: Counts, shelter: Int) {
+  @room[shelter] = @room[shelter].plus(people)
+  @firm_room[shelter] = @firm_room[shelter].plus(people)
+}
