@@ -1,6 +1,8 @@
 import ./fixtures { picture, problem }
 
-fn outcome(shelters: Str, households: Str) -> Text { picture(solve(problem(shelters, households))) }
+fn outcome(shelters: Str, households: Str) -> Text {
+  picture(solve(problem(shelters, households)).shelter_of)
+}
 
 test "a household goes whole to the nearest shelter that suits it" {
   expect outcome("ss sss sss", "sss") == "1"
@@ -22,3 +24,16 @@ test "then larger households come first, and then the file's order" {
 }
 
 test "a special bed that nobody needs is lent" { expect outcome("sab", "sss") == "0" }
+
+test "a placed household moves so that another can be placed" {
+  expect outcome("ad a", "a ad") == "10"
+  expect outcome("bs p", "p as") == "10"
+  expect outcome("ssss sss", "sss ss ss") == "100"
+}
+
+test "a search that gives up leaves a doubt, and one that finishes doesn't" {
+  // Each shelter has an odd bed that no pair can use, but only trying everything would show that.
+  crowded = solve(problem("aaaaa ".repeat(20), "aa ".repeat(42)))
+  expect crowded.doubts == [40, 41] and crowded.shelter_of.count(at => at is none) == 2
+  expect solve(problem("aaaaa ".repeat(3), "aa ".repeat(8))).doubts == []
+}

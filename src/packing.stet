@@ -64,6 +64,13 @@ pub fn Packing.move_one(edit self, people: Counts, from: Int, to: Int) {
   @place(party, to)
 }
 
+// Whether there would be room if all the shelters were one. If not, no search can find any.
+pub fn Packing.has_room_in_total(self, people: Counts) -> Bool {
+  var total = Counts {}
+  for room in @room { total = total.plus(room) }
+  total.can_hold(people)
+}
+
 pub fn Packing.nearest_with_room(self, party: Int) -> Int? {
   people = @people(party)
   var best: Int? = none

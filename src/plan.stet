@@ -20,6 +20,7 @@ pub type Outcome =
 pub data Plan {
   outcomes: List<Outcome>,  // For each household.
   left: List<Counts>,       // For each shelter.
+  doubts: List<Int> = [],   // The unplaced households that a longer search might have placed.
 }
 
 pub fn make(region: Region, scenario: Scenario) -> Plan {
@@ -63,8 +64,11 @@ fn neighbors_of(region: Region, roads: RoadMap, district: District, at: Int) -> 
 }
 
 fn Plan.add_district(edit self, region: Region, roads: RoadMap, district: District) {
+  allocation = allocate.solve(problem_of(region, roads, district))
+  for party in allocation.doubts { @doubts.push(district.households[party]) }
+
   var guests = district.shelters.map(_ => List<Int>()), unplaced = List<Int>()
-  for party, shelter in allocate.solve(problem_of(region, roads, district)) {
+  for party, shelter in allocation.shelter_of {
     household = district.households[party]
     if shelter is some(at) { guests[at].push(household) } else { unplaced.push(household) }
   }

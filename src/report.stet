@@ -27,6 +27,7 @@ pub fn write_plan<E>(region: Region, scenario: Scenario, plan: Plan, add: fn(Str
     }
   }
 
+  if not plan.doubts.is_empty() { add(doubts_text(region, plan.doubts)) }
   add("\n{left_table(region, plan)}\n")
 }
 
@@ -96,6 +97,12 @@ fn turned_away_text(region: Region, household: Household, refusals: [Refusal]) -
   }
 
   text
+}
+
+fn doubts_text(region: Region, doubts: [Int]) -> Text {
+  with_needs = doubts.count(household => region.households[household].people.has_needs())
+  "\nNote: not every way of moving households between shelters was tried, so more might fit.\n"
+    + "That affects {doubts.size} of the unplaced households, {with_needs} with special needs.\n"
 }
 
 fn lack_text(lack: Lack) -> Text {

@@ -50,3 +50,13 @@ test "a lack says how much is left" {
   expect lack_text(Lack { resource: :any_bed, needed: 4, left: 1, capacity: 30 })
     == "beds (4 needed, 1 of 30 left)"
 }
+
+test "a plan says when its search gave up" {
+  region = valley()
+  var text = "", doubtful = plan.make(region, region.scenarios[0])
+  doubtful.doubts = [1]
+  write_plan(region, region.scenarios[0], doubtful, s => text.add(s))
+  expect text.contains(
+    "so more might fit.\nThat affects 1 of the unplaced households, 1 with special"
+  )
+}

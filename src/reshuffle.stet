@@ -43,8 +43,6 @@ fn find_within(packing: Packing, party: Int, allowed: [Effort]) -> Verdict {
   }
 
   people = packing.people(party)
-  if not has_room_in_total(packing, people) { return :impossible }
-
   var search = Search(packing)
   candidates = List
     .filled_by(packing.room.size, shelter => shelter)
@@ -63,13 +61,6 @@ fn find_within(packing: Packing, party: Int, allowed: [Effort]) -> Verdict {
   }
 
   :gave_up
-}
-
-// Whether there would be room if all the shelters were one.
-fn has_room_in_total(packing: Packing, people: Counts) -> Bool {
-  var total = Counts {}
-  for room in packing.room { total = total.plus(room) }
-  total.can_hold(people)
 }
 
 // Households of the same size and needs are interchangeable, so only their number is tracked.
