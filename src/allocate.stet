@@ -1,7 +1,13 @@
 // Decides which of a district's households go to which shelter.
+//
+// Households are admitted in three rounds, so that a special bed is only lent to someone who needs
+// none once everyone who could use it without borrowing has had their turn:
+// 1. Households with needs, whose other members have to fit in standard beds.
+// 2. The remaining households with needs, whose other members may now spill into special beds.
+// 3. Households with no needs.
 
 import ./beds { Counts }
-import ./packing { Packing, Problem }
+import ./packing { Packing, Problem, Terms }
 import ./reshuffle
 
 pub data Allocation {
@@ -12,16 +18,82 @@ pub data Allocation {
 pub fn solve(take problem: Problem) -> Allocation {
   var packing = Packing(problem)
   queue = ranked(packing)
-  doubts = settle(edit packing, queue.filter(party => packing.people(party).has_needs()))
-    + settle(edit packing, queue.filter(party => not packing.people(party).has_needs()))
+  with_needs = queue.filter(party => packing.people(party).has_needs())
+  without_needs = queue.filter(party => not packing.people(party).has_needs())
+
+  _ = settle(edit packing, with_needs, :no_spilling)
+  doubts = admit_with_spilling(edit packing, with_needs)
+    + admit_the_rest(edit packing, with_needs, without_needs)
   Allocation { shelter_of: packing.shelter_of, doubts }
+}
+
+// Round 2, in which those who would borrow the fewest beds go first. Returns the doubts.
+fn admit_with_spilling(edit packing: Packing, with_needs: [Int]) -> List<Int> {
+  queue = with_needs.sorted_by(party => packing.people(party).standard)
+
+  // This ends because each reclaim places one more party that has no member without needs, and such
+  // a party never loses its place.
+  loop {
+    doubts = settle(edit packing, queue, :any_bed)
+    (party, shelter) = find_reclaim(packing, queue) else return doubts
+    for other in reverse queue {
+      if packing.room[shelter].can_hold(packing.people(party)) { break }
+      if packing.shelter_of[other] == shelter { packing.remove(other) }
+    }
+
+    packing.place(party, shelter)
+  }
+}
+
+// Finds an unplaced party in which everyone has needs, and a shelter that would hold it if people
+// without needs weren't in its special beds. The moves of round 2 can bring that about.
+fn find_reclaim(packing: Packing, queue: [Int]) -> (Int, Int)? {
+  for party in queue {
+    people = packing.people(party)
+    if packing.shelter_of[party] is not none or people.standard > 0 { continue }
+    shelter = packing.room.find_where(room => Counts { ..room, standard: 0 }.can_hold(people))
+    if shelter is some(found) { return (party, found) }
+  }
+
+  none
+}
+
+// Round 3. It may move households with needs, unless that would leave the beds shared out in a way
+// that's unfair to one that was turned away. Returns the doubts.
+fn admit_the_rest(edit packing: Packing, with_needs: [Int], without_needs: [Int]) -> List<Int> {
+  var trial = packing
+  doubts = settle(edit trial, without_needs, :any_bed)
+  if is_fair(trial, with_needs, without_needs) {
+    packing = trial
+    return doubts
+  }
+
+  _ = settle(edit packing, without_needs, :needs_stay)
+  without_needs.filter(party => {
+    packing.shelter_of[party] is none and packing.has_room_in_total(packing.people(party), :any_bed)
+  })
+}
+
+// Whether no unplaced party with needs has an easy way in, if those without needs give way.
+fn is_fair(take packing: Packing, with_needs: [Int], without_needs: [Int]) -> Bool {
+  for party in without_needs {
+    if packing.shelter_of[party] is not none { packing.remove(party) }
+  }
+
+  var tried = Set<Counts>()
+  for party in with_needs {
+    if packing.shelter_of[party] is not none or not tried.add(packing.people(party)) { continue }
+    if reshuffle.fits_after_one_move(packing, party) { return false }
+  }
+
+  find_reclaim(packing, with_needs) is none
 }
 
 // Admits parties until a whole pass admits none, since one party's moves can open a way in for
 // another whose search gave up. Returns the doubts that remain.
-fn settle(edit packing: Packing, queue: [Int]) -> List<Int> {
+fn settle(edit packing: Packing, queue: [Int], terms: Terms) -> List<Int> {
   loop {
-    pass = admit_each(edit packing, queue)
+    pass = admit_each(edit packing, queue, terms)
     if not pass.has_admitted { return pass.doubts }
   }
 }
@@ -29,20 +101,20 @@ fn settle(edit packing: Packing, queue: [Int]) -> List<Int> {
 type Pass { has_admitted: Bool = false, doubts: List<Int> = [] }
 
 // Offers each unplaced party a place, in turn.
-fn admit_each(edit packing: Packing, queue: [Int]) -> Pass {
+fn admit_each(edit packing: Packing, queue: [Int], terms: Terms) -> Pass {
   var pass = Pass {}, impossible = List<Counts>(), given_up = List<Counts>()
   for party in queue {
     if packing.shelter_of[party] is not none { continue }
 
     // Where one household didn't fit, another that needs at least as much of everything won't.
     people = packing.people(party)
-    if not packing.has_room_in_total(people) or exceeds_any(people, impossible) { continue }
+    if not packing.has_room_in_total(people, terms) or exceeds_any(people, impossible) { continue }
     if exceeds_any(people, given_up) {
       pass.doubts.push(party)
       continue
     }
 
-    match reshuffle.find(packing, party) {
+    match reshuffle.find(packing, party, terms) {
       :found(opening) => {
         opening.apply(edit packing, party)
         pass.has_admitted = true

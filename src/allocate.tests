@@ -37,3 +37,22 @@ test "a search that gives up leaves a doubt, and one that finishes doesn't" {
   expect crowded.doubts == [40, 41] and crowded.shelter_of.count(at => at is none) == 2
   expect solve(problem("aaaaa ".repeat(3), "aa ".repeat(8))).doubts == []
 }
+
+test "members without needs don't take the beds of people who need them" {
+  expect outcome("paaa", "psss a a a") == "-000"
+  expect outcome("spaa", "psss as") == "-0"
+  expect outcome("paaa", "psss") == "0"
+}
+
+test "those who would borrow fewer beds go first" { expect outcome("baaa", "bsss as") == "-0" }
+
+test "a household borrows elsewhere so that another with needs can be placed" {
+  expect outcome("asd aa", "as ad") == "10"
+}
+
+test "a household with needs moves for one without" { expect outcome("asd aa", "as ssd") == "10" }
+
+test "but not if its members would then borrow a bed that someone was turned away from" {
+  // The dog needs the first shelter. Sending ps to the second would lend its accessible bed.
+  expect outcome("bsd ap", "ps a a sd") == "01--"
+}

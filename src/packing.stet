@@ -13,6 +13,21 @@ pub data Problem {
   neighbors: List<List<Int>>,  // For each shelter, the others, nearest first.
 }
 
+// What one round of placing may do.
+pub table Terms | may_spill: Bool | may_move_needs: Bool {
+  no_spilling   | false           | true  // Only people with needs may have special beds.
+  any_bed       | true            | true
+  needs_stay    | true            | false  // Households with needs stay where they are.
+}
+
+// Whether a shelter may be left with `room`, which is its beds minus its people.
+pub fn Terms.allows(self, room: Counts) -> Bool {
+  room.shortage() is none and (@may_spill or room.standard >= 0)
+}
+
+pub fn Terms.fits(self, people: Counts, room: Counts) -> Bool { @allows(room.minus(people)) }
+pub fn Terms.may_move(self, people: Counts) -> Bool { @may_move_needs or not people.has_needs() }
+
 pub type Packing {
   pub readonly problem: Frozen<Problem>,
   pub readonly shelter_of: List<Int?>,  // For each party.
@@ -65,17 +80,17 @@ pub fn Packing.move_one(edit self, people: Counts, from: Int, to: Int) {
 }
 
 // Whether there would be room if all the shelters were one. If not, no search can find any.
-pub fn Packing.has_room_in_total(self, people: Counts) -> Bool {
+pub fn Packing.has_room_in_total(self, people: Counts, terms: Terms) -> Bool {
   var total = Counts {}
   for room in @room { total = total.plus(room) }
-  total.can_hold(people)
+  terms.fits(people, total)
 }
 
-pub fn Packing.nearest_with_room(self, party: Int) -> Int? {
+pub fn Packing.nearest_with_room(self, party: Int, terms: Terms) -> Int? {
   people = @people(party)
   var best: Int? = none
   for shelter, room in @room {
-    if not room.can_hold(people) { continue }
+    if not terms.fits(people, room) { continue }
     if best is some(other) and @meters(party, other) <= @meters(party, shelter) { continue }
     best = shelter
   }

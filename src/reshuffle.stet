@@ -6,7 +6,7 @@
 // the steps are limited, and a search that runs out of them says so.
 
 import ./beds { Counts }
-import ./packing { Packing }
+import ./packing { Packing, Terms }
 
 pub data Move { people: Counts, from: Int, to: Int }
 
@@ -26,27 +26,36 @@ type Effort { moves: Int, knock_ons: Int, steps: Int }
 
 const max_moves = 200  // This bounds the recursion.
 
-// Small changes come first. The first has no limit on steps, so a single move is never missed.
+// This has no limit on steps, so room that takes a single move is never missed.
+const one_move = Effort { moves: 1, knock_ons: 0, steps: Int.max_value() }
+
+// Small changes come first.
 const efforts = [
-  Effort { moves: 1, knock_ons: 0, steps: Int.max_value() },
+  one_move,
   Effort { moves: max_moves, knock_ons: 0, steps: 500_000 },
   Effort { moves: 3, knock_ons: 1, steps: 2_000_000 },
   Effort { moves: max_moves, knock_ons: 2, steps: 500_000 },
   Effort { moves: max_moves, knock_ons: max_moves, steps: 2_000_000 },
 ]
 
-pub fn find(packing: Packing, party: Int) -> Verdict { find_within(packing, party, efforts) }
+pub fn find(packing: Packing, party: Int, terms: Terms) -> Verdict {
+  find_within(packing, party, terms, efforts)
+}
 
-fn find_within(packing: Packing, party: Int, allowed: [Effort]) -> Verdict {
-  if packing.nearest_with_room(party) is some(shelter) {
+pub fn fits_after_one_move(packing: Packing, party: Int) -> Bool {
+  find_within(packing, party, :any_bed, [one_move]) is :found(_)
+}
+
+fn find_within(packing: Packing, party: Int, terms: Terms, allowed: [Effort]) -> Verdict {
+  if packing.nearest_with_room(party, terms) is some(shelter) {
     return :found(Opening { shelter, moves: [] })
   }
 
   people = packing.people(party)
-  var search = Search(packing)
+  var search = Search(packing, terms)
   candidates = List
     .filled_by(packing.room.size, shelter => shelter)
-    .filter(shelter => search.firm_room[shelter].can_hold(people))
+    .filter(shelter => terms.fits(people, search.firm_room[shelter]))
     .sorted_by(shelter => packing.meters(party, shelter))
   for effort in allowed {
     search.was_cut_short = false
@@ -68,6 +77,7 @@ type Group { people: Counts, count: Int }
 
 // A household moves at most once. One that has moved, or has been tried everywhere else, is firm.
 type Search {
+  terms: Terms,
   neighbors: [List<Int>],
   room: List<Counts>,          // Each shelter's beds minus everyone in it. It may be overfilled.
   firm_room: List<Counts>,     // The same for just the firm households, who always fit.
@@ -77,18 +87,23 @@ type Search {
   was_cut_short: Bool = false,
 }
 
-fn Search.new(packing: Packing) -> Search {
-  // The groups that came last are tried first, since they have the least need.
-  movable = packing.guests.map(guests => {
-    guests.map((people, parties) => Group { people, count: parties.size }).reversed()
-  })
+fn Search.new(packing: Packing, terms: Terms) -> Search {
+  var firm_room = packing.problem.capacities, movable = List<List<Group>>()
+  for shelter, guests in packing.guests {
+    var groups = List<Group>()
+    for people, parties in guests {
+      if terms.may_move(people) {
+        groups.push(Group { people, count: parties.size })
+      } else {
+        firm_room[shelter] = firm_room[shelter].minus(people.times(parties.size))
+      }
+    }
 
-  Search {
-    neighbors: packing.problem.neighbors,
-    room: packing.room,
-    firm_room: packing.problem.capacities,
-    movable,
+    groups.reverse()  // The groups that came last are tried first, since they have the least need.
+    movable.push(groups)
   }
+
+  Search { terms, neighbors: packing.problem.neighbors, room: packing.room, firm_room, movable }
 }
 
 // This and the methods below return true as soon as no shelter is overfilled, with `moves` saying
@@ -102,13 +117,16 @@ fn Search.admit(edit self, people: Counts, shelter: Int, effort: Effort) -> Bool
 
 fn Search.relieve(edit self, start: Int, effort: Effort) -> Bool {
   shelter = @find_overfilled(start) else return true
-  resource = @room[shelter].shortage() else panic("it's overfilled")
+  shortage = @room[shelter].shortage()
   firm_room = @firm_room[shelter]
   var made_firm = List<(Int, Int)>()
   for at in 0..@movable[shelter].size {
     Group { people, count } = @movable[shelter][at]
     @steps_left -= 1
-    if count == 0 or people.amount(resource) == 0 { continue }
+
+    // A shelter that's short of nothing is overfilled only because spilling isn't allowed.
+    relief = if shortage is some(resource) { people.amount(resource) } else { people.standard }
+    if count == 0 or relief == 0 { continue }
 
     @movable[shelter][at].count -= 1
     if @send_away(people, shelter, start, effort) { return true }
@@ -117,7 +135,7 @@ fn Search.relieve(edit self, start: Int, effort: Effort) -> Bool {
     made_firm.push((at, count))
     @movable[shelter][at].count = 0
     @firm_room[shelter] = @firm_room[shelter].minus(people.times(count))
-    if @firm_room[shelter].shortage() is not none { break }
+    if not @terms.allows(@firm_room[shelter]) { break }
   }
 
   for (at, count) in made_firm { @movable[shelter][at].count = count }
@@ -127,7 +145,7 @@ fn Search.relieve(edit self, start: Int, effort: Effort) -> Bool {
 
 fn Search.send_away(edit self, people: Counts, from: Int, start: Int, effort: Effort) -> Bool {
   is_last_move = @moves.size + 1 == effort.moves
-  if @steps_left <= 0 or (is_last_move and @room[from].plus(people).shortage() is not none) {
+  if @steps_left <= 0 or (is_last_move and not @terms.allows(@room[from].plus(people))) {
     @was_cut_short = true
     return false
   }
@@ -136,8 +154,8 @@ fn Search.send_away(edit self, people: Counts, from: Int, start: Int, effort: Ef
   for next in 0..@neighbors[from].size {
     to = @neighbors[from][next]
     @steps_left -= 1
-    if not @firm_room[to].can_hold(people) { continue }
-    knock_ons = effort.knock_ons - Int(not @room[to].can_hold(people))
+    if not @terms.fits(people, @firm_room[to]) { continue }
+    knock_ons = effort.knock_ons - Int(not @terms.fits(people, @room[to]))
     if knock_ons < 0 or @moves.size == effort.moves or @steps_left <= 0 {
       @was_cut_short = true
       continue
@@ -156,11 +174,9 @@ fn Search.send_away(edit self, people: Counts, from: Int, start: Int, effort: Ef
 
 // Only a shelter that somebody has arrived at can be overfilled.
 fn Search.find_overfilled(self, start: Int) -> Int? {
-  if @moves.last_where(move => @room[move.to].shortage() is not none) is some(move) {
-    return move.to
-  }
+  if @moves.last_where(move => not @terms.allows(@room[move.to])) is some(move) { return move.to }
 
-  if @room[start].shortage() is none { none } else { start }
+  if @terms.allows(@room[start]) { none } else { start }
 }
 
 fn Search.arrive(edit self, people: Counts, shelter: Int) {

@@ -1,10 +1,10 @@
 import ./fixtures { packed, picture }
 
 // Finds room for the last household, and shows where everyone ends up.
-fn after(shelters: Str, households: Str, before: Str) -> Text {
+fn after(shelters: Str, households: Str, before: Str, terms: Terms = :any_bed) -> Text {
   var packing = packed(shelters, households, before)
   newcomer = before.size - 1
-  match find(packing, newcomer) {
+  match find(packing, newcomer, terms) {
     :impossible => return "impossible"
     :gave_up => return "gave up"
     :found(opening) => { opening.apply(edit packing, newcomer) }
@@ -37,7 +37,18 @@ test "it's impossible if there's too little in total, or it's in the wrong place
 
 test "a search that runs out of steps says so" {
   packing = packed("aaaa aaa", "aaa aa aa", "01-")
-  expect find_within(packing, 2, [Effort { moves: 9, knock_ons: 9, steps: 2 }]) == :gave_up
-  expect find_within(packing, 2, [Effort { moves: 1, knock_ons: 9, steps: 99 }]) == :gave_up
-  expect find_within(packing, 2, [Effort { moves: 9, knock_ons: 0, steps: 99 }]) == :gave_up
+  expect find_within(packing, 2, :any_bed, [Effort { moves: 9, knock_ons: 9, steps: 2 }])
+    == :gave_up
+  expect find_within(packing, 2, :any_bed, [Effort { moves: 1, knock_ons: 9, steps: 99 }])
+    == :gave_up
+  expect find_within(packing, 2, :any_bed, [Effort { moves: 9, knock_ons: 0, steps: 99 }])
+    == :gave_up
+}
+
+test "the terms can forbid spilling, or moving a household with needs" {
+  expect after("aas as", "as ass", "0-") == "10"
+  expect after("aas as", "as ass", "0-", :no_spilling) == "impossible"
+  expect after("aass as", "as ass", "0-", :no_spilling) == "10"
+  expect after("as a", "a ss", "0-") == "10"
+  expect after("as a", "a ss", "0-", :needs_stay) == "impossible"
 }
