@@ -9,6 +9,7 @@
 import ./beds { Counts }
 import ./packing { Packing, Problem, Terms }
 import ./reshuffle
+import ./tidy
 
 pub data Allocation {
   shelter_of: List<Int?>,  // For each party.
@@ -89,12 +90,14 @@ fn is_fair(take packing: Packing, with_needs: [Int], without_needs: [Int]) -> Bo
   find_reclaim(packing, with_needs) is none
 }
 
-// Admits parties until a whole pass admits none, since one party's moves can open a way in for
-// another whose search gave up. Returns the doubts that remain.
+// Admits parties and tidies until nothing changes, since any move can open a way in for a party
+// whose search gave up. Returns the doubts that remain.
 fn settle(edit packing: Packing, queue: [Int], terms: Terms) -> List<Int> {
+  everyone = ranked(packing)
   loop {
     pass = admit_each(edit packing, queue, terms)
-    if not pass.has_admitted { return pass.doubts }
+    has_moved = tidy.improve(edit packing, everyone, terms)
+    if not pass.has_admitted and not has_moved { return pass.doubts }
   }
 }
 

@@ -56,3 +56,8 @@ test "but not if its members would then borrow a bed that someone was turned awa
   // The dog needs the first shelter. Sending ps to the second would lend its accessible bed.
   expect outcome("bsd ap", "ps a a sd") == "01--"
 }
+
+test "a special bed isn't lent to someone who has another to go to, while it's wanted" {
+  expect outcome("a s", "s") == "0"
+  expect outcome("a s", "s ad") == "1-"
+}

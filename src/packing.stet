@@ -52,6 +52,14 @@ pub fn Packing.meters(self, party: Int, shelter: Int) -> Int {
   @problem.meters[@problem.parties[party].home][shelter]
 }
 
+pub fn Packing.has_unplaced_needs(self) -> Bool {
+  for party, shelter in @shelter_of {
+    if shelter is none and @people(party).has_needs() { return true }
+  }
+
+  false
+}
+
 pub fn Packing.place(edit self, party: Int, shelter: Int) {
   require @shelter_of[party] is none
 
