@@ -5,6 +5,7 @@
 import cli
 import io
 import system
+import ./audit
 import ./input
 import ./plan
 import ./region { Region }
@@ -41,10 +42,16 @@ fn read_region(options: Options) -> Region {
 }
 
 fn print_plans(region: Region) {
+  claim before report.write_plan(_, _, printed, _) { audit.check(plan: printed) returned _ }
+
   io.with_stdout(add => {
     var summary = report.Summary()
     for scenario in region.scenarios {
       made = plan.make(region, scenario)
+      audit.check(region, scenario, made) catch fault {
+        panic("a plan broke a rule, which is a bug: {fault.name}")
+      }
+
       report.write_plan(region, scenario, made, text => add(text))
       summary.add(region, scenario, made)
     }
