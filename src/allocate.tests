@@ -1,4 +1,6 @@
-import ./fixtures { picture, problem }
+import random
+import ./fixtures { picture, problem, village }
+import ./model
 
 fn outcome(shelters: Str, households: Str) -> Text {
   picture(solve(problem(shelters, households)).shelter_of)
@@ -60,4 +62,55 @@ test "but not if its members would then borrow a bed that someone was turned awa
 test "a special bed isn't lent to someone who has another to go to, while it's wanted" {
   expect outcome("a s", "s") == "0"
   expect outcome("a s", "s ad") == "1-"
+}
+
+type World { shelters: List<Counts>, households: List<Counts> }
+
+fn small_world(seed: u64) -> World {
+  var rng = random.new(seed)
+  shelters = List.filled_by(1 + rng.below(3), _ => model.draw(edit rng, 7, 3))
+  World { shelters, households: List.filled_by(2 + rng.below(6), _ => model.draw(edit rng, 3, 1)) }
+}
+
+fn World.solve(self) -> Allocation { solve(village(@shelters, @households)) }
+
+fn World.chosen(self, is_chosen: fn(Int) -> Bool) -> List<Counts> {
+  List
+    .filled_by(@households.size, party => party)
+    .filter(is_chosen)
+    .map(party => @households[party])
+}
+
+test "no arrangement at all has room for a household that's turned away" (seed: u64) {
+  world = small_world(seed)
+  Allocation { shelter_of, doubts } = world.solve()
+  for at, shelter in world.shelters {
+    expect model.can_house(shelter, world.chosen(party => shelter_of[party] == at))
+  }
+
+  placed = world.chosen(party => shelter_of[party] is not none)
+  for party, people in world.households {
+    if shelter_of[party] is not none { continue }
+    if model.needs_special_bed(people) {
+      // That's so even if every household without needs were to leave.
+      rivals = placed.filter(other => model.needs_special_bed(other))
+      expect not doubts.has(party) and not model.can_all_fit(world.shelters, rivals + [people])
+    } else {
+      expect doubts.has(party) or not model.can_all_fit(world.shelters, placed + [people])
+    }
+  }
+}
+
+test "households without needs make no difference to which others are placed" (seed: u64) {
+  world = small_world(seed)
+  with_needs = World {
+    ..world,
+    households: world.households.filter(h => model.needs_special_bed(h)),
+  }
+
+  together = world.solve().shelter_of
+  alone = with_needs.solve().shelter_of
+  expect with_needs.chosen(party => alone[party] is not none) == world.chosen(party => {
+    together[party] is not none and model.needs_special_bed(world.households[party])
+  })
 }
