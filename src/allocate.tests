@@ -59,6 +59,12 @@ test "but not if its members would then borrow a bed that someone was turned awa
   expect outcome("bsd ap", "ps a a sd") == "01--"
 }
 
+test "a loan that a move brought about is called in for someone who needs the bed" {
+  // Making room for the first dog sends sp to the second shelter, where it borrows the bed that
+  // the second dog's owner needs.
+  expect outcome("ssab aapdd", "aa ad ad sp") == "011-"
+}
+
 test "a special bed isn't lent to someone who has another to go to, while it's wanted" {
   expect outcome("a s", "s") == "0"
   expect outcome("a s", "s ad") == "1-"
