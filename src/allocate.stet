@@ -84,18 +84,23 @@ fn is_fair(take packing: Packing, with_needs: [Int], without_needs: [Int]) -> Bo
   var tried = Set<Counts>()
   for party in with_needs {
     if packing.shelter_of[party] is not none or not tried.add(packing.people(party)) { continue }
-    if reshuffle.fits_after_one_move(packing, party) { return false }
+    if reshuffle.find_quickly(packing, party, :any_bed) is :found(_) { return false }
   }
 
   find_reclaim(packing, with_needs) is none
 }
 
+// After this many searches have given up, a round makes only quick ones. Otherwise a crowded
+// district in which no two households are alike could take hours.
+const max_fruitless_searches = 100
+
 // Admits parties and tidies until nothing changes, since any move can open a way in for a party
 // whose search gave up. Returns the doubts that remain.
 fn settle(edit packing: Packing, queue: [Int], terms: Terms) -> List<Int> {
   everyone = ranked(packing)
+  var patience = max_fruitless_searches
   loop {
-    pass = admit_each(edit packing, queue, terms)
+    pass = admit_each(edit packing, queue, terms, edit patience)
     has_moved = tidy.improve(edit packing, everyone, terms)
     if not pass.has_admitted and not has_moved { return pass.doubts }
   }
@@ -104,7 +109,7 @@ fn settle(edit packing: Packing, queue: [Int], terms: Terms) -> List<Int> {
 type Pass { has_admitted: Bool = false, doubts: List<Int> = [] }
 
 // Offers each unplaced party a place, in turn.
-fn admit_each(edit packing: Packing, queue: [Int], terms: Terms) -> Pass {
+fn admit_each(edit packing: Packing, queue: [Int], terms: Terms, edit patience: Int) -> Pass {
   var pass = Pass {}, impossible = List<Counts>(), given_up = List<Counts>()
   for party in queue {
     if packing.shelter_of[party] is not none { continue }
@@ -117,13 +122,20 @@ fn admit_each(edit packing: Packing, queue: [Int], terms: Terms) -> Pass {
       continue
     }
 
-    match reshuffle.find(packing, party, terms) {
+    verdict = if patience > 0 {
+      reshuffle.find(packing, party, terms)
+    } else {
+      reshuffle.find_quickly(packing, party, terms)
+    }
+
+    match verdict {
       :found(opening) => {
         opening.apply(edit packing, party)
         pass.has_admitted = true
       }
       :impossible => impossible.push(people)
       :gave_up => {
+        patience -= 1
         given_up.push(people)
         pass.doubts.push(party)
       }

@@ -42,8 +42,9 @@ pub fn find(packing: Packing, party: Int, terms: Terms) -> Verdict {
   find_within(packing, party, terms, efforts)
 }
 
-pub fn fits_after_one_move(packing: Packing, party: Int) -> Bool {
-  find_within(packing, party, :any_bed, [one_move]) is :found(_)
+// A quick search, which moves one household at most.
+pub fn find_quickly(packing: Packing, party: Int, terms: Terms) -> Verdict {
+  find_within(packing, party, terms, [one_move])
 }
 
 fn find_within(packing: Packing, party: Int, terms: Terms, allowed: [Effort]) -> Verdict {
