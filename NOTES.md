@@ -5,6 +5,14 @@
   wheelchair user has a dog and no shelter takes pets. Keeping the accessible bed empty wouldn't
   help them, and would leave one more person outside. So it's lent. Rule 4 is read as "lending a
   bed is never why someone who needs it is turned away".
+- **What if every candidate for a special bed would borrow another?** Say a shelter has two
+  accessible beds and no others, and two wheelchair users each have a partner. One couple gets both
+  beds, since otherwise nobody would. But a household that needn't borrow goes before one that
+  would, even if the borrower's need is greater. So a ventilator user whose family would fill the
+  accessible beds can be turned away for wheelchair users who need them.
+- **Is a limited search enough for rule 4?** Trying every way of moving households is out of reach
+  in a large region. Room that takes one move is always found. If room that takes more might have
+  been missed, the plan says how many households that affects.
 
 ## Rules that always hold
 1. A household stays together, pets included, in one shelter, and each person has a bed that meets
@@ -15,3 +23,21 @@
    away.
 5. Nobody is turned away from a shelter that they can reach and that has room for them.
 6. Every unplaced household gets a reason, and the reason is true of the final plan.
+
+## Other rules that a user would notice
+- While someone with needs is turned away, households that can reach the same shelters are sent
+  farther if that frees special beds. Otherwise the shorter trip wins.
+- Households with no needs never change which households with needs are placed, only where they go.
+- Rarely, a move in round 2 leaves someone without needs in a bed that would let in a household
+  whose members all have needs. It then gets in, and a borrowing household may lose its place,
+  whatever its rank.
+- Accessible beds are lent first, then powered ones, then those that are both.
+- In a reason, "accessible beds" and "powered beds" include those that are both, and "beds" is all
+  kinds. A bed that's only lent isn't named as a lack, since its borrower would swap.
+- A reason doesn't repeat itself: one missing powered bed isn't also given as one missing bed.
+- A shelter at a household's own place can always be reached.
+- Names match whatever their case, and spaces around a cell are dropped. A road, shelter or
+  household can't be listed twice.
+- An empty count is refused, and isn't taken for 0. So is a household with no people, or a scenarios
+  file with no rows.
+- Counts go up to 4,294,967,295, and a road up to 4,000,000 km. Lengths are rounded to meters.

@@ -1,3 +1,74 @@
 # Household Shelter Allocator
 
-Assigns whole households to the emergency shelters that they can reach when roads close.
+Assigns whole households to the emergency shelters that they can reach when roads close. For each
+closure scenario it prints every household's shelter, beds and route, why anyone is unplaced, and
+the capacity left. A last table compares the scenarios.
+
+    stet build -o tmp/shelters
+    tmp/shelters example/roads.csv example/shelters.csv example/households.csv example/scenarios.csv
+
+That prints [example/plans.txt](example/plans.txt), which has entries like these:
+
+      Brandt goes to Hilltop School
+        beds: 1 standard, 1 accessible
+        route: Old Town -[High Street]-> Hilltop (2.5 km)
+
+      Chen (needs 1 standard, 1 accessible+powered) fits no shelter that it can reach
+        Eastbank Hall lacks accessible+powered beds (1 needed, it has none)
+
+It exits with 0 once the plans are printed, even if some households are unplaced. 1 is a mistake in
+a file, which is reported by line, 2 a wrong command line or unreadable file, and 3 lost output.
+
+## The files
+Each is UTF-8 CSV with a header. Columns may be in any order, and others are ignored.
+
+| File | Columns | Each row is |
+|-|-|-|
+| roads | `road,from,to,km` | a two-way road between two places, with a name of its own |
+| shelters | `shelter,place,standard,accessible,powered,both,pets` | a shelter's beds of each kind, and its pet spaces |
+| households | `household,place,standard,accessible,powered,both,pets` | how many members need each kind of bed, and the pets |
+| scenarios | `scenario,closed_road` | one road that the scenario closes, or none if that's left empty |
+
+Count each bed and each person in just one column. `both` means accessible and powered. Every place
+has to be on a road, so list one that has no roads as a road from itself to itself.
+
+## Who gets a place
+Households are admitted in three rounds:
+1. Households with special needs, as long as their other members fit in standard beds. Those with
+   someone who needs both come first, then powered, then accessible. Within each, more members with
+   needs come first, and then fewer members without.
+2. The rest of those with needs, whose other members may now borrow special beds. Those with the
+   fewest such members come first.
+3. Households with no special needs, largest first. They may borrow the special beds that are left.
+
+Ties go by the order of the file. A household gets the nearest shelter with room. If there's none,
+placed households are moved between shelters to make some. That search tries everything in a small
+region, but has a limit in a large one, and the plan has a note if it left anything untried.
+
+## What's proved, checked and tested
+**Proved,** for one shelter at a time:
+- The test of whether people fit says yes exactly when there's a way to give each a suitable bed of
+  their own, and each pet a space.
+- Each household sent there gets a suitable bed for every member and a space for every pet. For each
+  kind, what's given out and what's left add up to the capacity, and what's left is never negative.
+- Each lack that's named is of something that the household needs more of than is left, given the
+  right count of what's left.
+
+**Checked on every plan** before it's printed, by code that's separate from the search. If a check
+fails, the program stops.
+- Beds and leftovers add up, and each route runs along open roads from home to shelter.
+- A household that's cut off can reach no shelter. One that's turned away fits no shelter that it
+  can reach, and has a true reason for each.
+- A household with needs that's turned away wouldn't fit even if every household without needs left,
+  and then any one other moved to a shelter with room. If all its members have needs, it wouldn't
+  fit even if every special bed held by someone without needs were handed back.
+- While such a household is turned away, no household in reach of the same shelters holds a better
+  bed than it needs if another of them has just the right beds left for it.
+
+**Only tested:** reading the files, the printed text, the ranking, that routes are the shortest, and
+that the search finds room that takes several moves. Small random regions are compared with a model
+that tries every arrangement.
+
+A city of 100,000 households, 200 shelters and 90,000 junctions takes about 4 seconds a scenario,
+in 650 MB. The search's worst case is a crowd of households that all differ, where 2,000 of them
+and 200 shelters take about 20 seconds.
