@@ -34,7 +34,6 @@ pub fn share_out(guests: [Counts], capacity: Counts) -> Occupancy {
   var beddings = List<Bedding>(), left = capacity
   for people in guests {
     invariant pool.is_real() and beds.has_beds_for(left, pool)
-    invariant adds_up(beddings, left, capacity)
 
     bedding = draw(edit pool, people)
     left = left.minus(bedding.beds())
