@@ -11,7 +11,7 @@
   would, even if the borrower's need is greater. So a ventilator user whose family would fill the
   accessible beds can be turned away for wheelchair users who need them.
 - **Is a limited search enough for rule 4?** Trying every way of moving households is out of reach
-  in a large region. Room that takes one move is always found. If room that takes more might have
+  for more than a few. Room that takes one move is always found. If room that takes more might have
   been missed, the plan says how many households that affects.
 
 ## Rules that always hold

@@ -42,8 +42,8 @@ Households are admitted in three rounds:
 3. Households with no special needs, largest first. They may borrow the special beds that are left.
 
 Ties go by the order of the file. A household gets the nearest shelter with room. If there's none,
-placed households are moved between shelters to make some. That search tries everything in a small
-region, but has a limit in a large one, and the plan has a note if it left anything untried.
+placed households are moved between shelters to make some. That search has a limit, which a few
+dozen tightly packed households can reach. If it left anything untried, the plan has a note.
 
 ## What's proved, checked and tested
 **Proved,** for one shelter at a time:

@@ -1,5 +1,5 @@
 import random
-import ./fixtures { picture, problem, village }
+import ./fixtures { packed, picture, problem, village }
 import ./model
 
 fn outcome(shelters: Str, households: Str) -> Text {
@@ -68,6 +68,17 @@ test "a loan that a move brought about is called in for someone who needs the be
 test "a special bed isn't lent to someone who has another to go to, while it's wanted" {
   expect outcome("a s", "s") == "0"
   expect outcome("a s", "s ad") == "1-"
+}
+
+test "round 3 can't leave a household with needs one move from a bed" {
+  expect not is_fair(packed("b a", "a p s", "0-1"), [0, 1], [2])
+  expect is_fair(packed("b s", "a p s", "0-1"), [0, 1], [2])
+}
+
+test "once patience has run out, one move is still found, and the rest is a doubt" {
+  var packing = packed("b a aaaa aaa", "a p aaa aa aa", "0-23-"), patience = 0
+  expect admit_each(edit packing, [1, 4], :any_bed, edit patience).doubts == [4]
+  expect picture(packing.shelter_of) == "1023-"
 }
 
 type World { shelters: List<Counts>, households: List<Counts> }

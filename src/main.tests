@@ -48,6 +48,8 @@ test "a mistake in a file is reported by line, and no plan is printed" with scen
     write_file("typo", "scenario,closed_road\ncalm,\nflood,Key\n")
     expect run_command("r s h typo")
       == CommandResult { exit_code: 1, stderr: "shelters: typo: line 3: there's no road \"Key\"\n" }
+    expect run_command("c s h c").stderr.starts_with("shelters: c: line 1: there's no column")
+    expect run_command("r s typo c").stderr.starts_with("shelters: typo: line 1: there's no column")
     expect run_command("r h s c").stderr.starts_with("shelters: h: line 1: there's no column")
   })
 }

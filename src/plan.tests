@@ -31,6 +31,14 @@ test "each scenario has its own roads and starts with empty shelters" {
   expect plan.left == [counts(""), counts("b")]
 }
 
+test "a doubt names the household by its place in the whole file" {
+  var region = valley()
+  region.shelters = List.filled(20, Shelter { name: "Hall", place: 2, capacity: counts("aaaaa") })
+  region.households = region.households[2..]
+    + List.filled(41, Household { name: "Pair", place: 2, people: counts("aa") })
+  expect make(region, region.scenarios[0]).doubts == [41]
+}
+
 // Roads may be loops, run side by side or have no length, and a third of them are closed.
 fn random_region(seed: u64, max_shelters: Int, max_beds: Int, max_households: Int) -> Region {
   var rng = random.new(seed)

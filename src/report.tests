@@ -49,6 +49,10 @@ test "a route lists each road and place, and a whole length keeps its zeros" {
 test "a lack says how much is left" {
   expect lack_text(Lack { resource: :any_bed, needed: 4, left: 1, capacity: 30 })
     == "beds (4 needed, 1 of 30 left)"
+  expect lack_text(Lack { resource: :powered, needed: 1, left: 0, capacity: 2 })
+    == "powered beds (1 needed, 0 of 2 left)"
+  expect lack_text(Lack { resource: :special, needed: 2, left: 1, capacity: 1 })
+    == "accessible or powered beds (2 needed, 1 of 1 left)"
 }
 
 test "a plan says when its search gave up" {
