@@ -43,7 +43,8 @@ Households are admitted in three rounds:
 
 Ties go by the order of the file. A household gets the nearest shelter with room. If there's none,
 placed households are moved between shelters to make some. That search has a limit, which a few
-dozen tightly packed households can reach. If it left anything untried, the plan has a note.
+dozen tightly packed households can reach. The plan then has a note, which counts each unplaced
+household whose search left anything untried, even if others have since taken the room.
 
 ## What's proved, checked and tested
 **Proved,** for one shelter at a time:

@@ -16,26 +16,35 @@ pub data Allocation {
   doubts: List<Int>,       // The unplaced parties that a longer search might have found room for.
 }
 
-pub fn solve(take problem: Problem) -> Allocation {
+// After this many searches have given up, a round makes only quick ones. Otherwise a crowded
+// district in which no two households are alike could take hours.
+pub const max_fruitless_searches = 100
+
+// Tests lower `patience`, so that searches give up in districts that are small enough to check.
+pub fn solve(take problem: Problem, patience: Int = max_fruitless_searches) -> Allocation {
   var packing = Packing(problem)
   queue = ranked(packing)
   with_needs = queue.filter(party => packing.people(party).has_needs())
   without_needs = queue.filter(party => not packing.people(party).has_needs())
 
-  _ = settle(edit packing, with_needs, :no_spilling)
-  doubts = admit_with_spilling(edit packing, with_needs)
-    + admit_the_rest(edit packing, with_needs, without_needs)
+  // A doubt lasts until the party is placed. A later search may well find that there's no room, but
+  // only because those who ranked lower have taken it.
+  var doubted = settle(edit packing, with_needs, :no_spilling, patience)
+  doubted.add_all(admit_with_spilling(edit packing, with_needs, patience))
+  doubted.add_all(admit_the_rest(edit packing, with_needs, without_needs, patience))
+  doubts = queue.filter(party => packing.shelter_of[party] is none and doubted.has(party))
   Allocation { shelter_of: packing.shelter_of, doubts }
 }
 
 // Round 2, in which those who would borrow the fewest beds go first. Returns the doubts.
-fn admit_with_spilling(edit packing: Packing, with_needs: [Int]) -> List<Int> {
+fn admit_with_spilling(edit packing: Packing, with_needs: [Int], patience: Int) -> Set<Int> {
   queue = with_needs.sorted_by(party => packing.people(party).standard)
+  var doubts = Set<Int>()
 
   // This ends because each reclaim places one more party that has no member without needs, and such
   // a party never loses its place.
   loop {
-    doubts = settle(edit packing, queue, :any_bed)
+    doubts.add_all(settle(edit packing, queue, :any_bed, patience))
     (party, shelter) = find_reclaim(packing, queue) else return doubts
     for other in reverse queue {
       if packing.room[shelter].can_hold(packing.people(party)) { break }
@@ -61,18 +70,20 @@ fn find_reclaim(packing: Packing, queue: [Int]) -> (Int, Int)? {
 
 // Round 3. It may move households with needs, unless that would leave the beds shared out in a way
 // that's unfair to one that was turned away. Returns the doubts.
-fn admit_the_rest(edit packing: Packing, with_needs: [Int], without_needs: [Int]) -> List<Int> {
+fn admit_the_rest(
+  edit packing: Packing,
+  with_needs: [Int],
+  without_needs: [Int],
+  patience: Int,
+) -> Set<Int> {
   var trial = packing
-  doubts = settle(edit trial, without_needs, :any_bed)
+  doubts = settle(edit trial, without_needs, :any_bed, patience)
   if is_fair(trial, with_needs, without_needs) {
     packing = trial
     return doubts
   }
 
-  _ = settle(edit packing, without_needs, :needs_stay)
-  without_needs.filter(party => {
-    packing.shelter_of[party] is none and packing.has_room_in_total(packing.people(party), :any_bed)
-  })
+  settle(edit packing, without_needs, :needs_stay, patience)
 }
 
 // Whether no unplaced party with needs has an easy way in, if those without needs give way.
@@ -90,19 +101,16 @@ fn is_fair(take packing: Packing, with_needs: [Int], without_needs: [Int]) -> Bo
   find_reclaim(packing, with_needs) is none
 }
 
-// After this many searches have given up, a round makes only quick ones. Otherwise a crowded
-// district in which no two households are alike could take hours.
-const max_fruitless_searches = 100
-
 // Admits parties and tidies until nothing changes, since any move can open a way in for a party
-// whose search gave up. Returns the doubts that remain.
-fn settle(edit packing: Packing, queue: [Int], terms: Terms) -> List<Int> {
+// whose search gave up. Returns every party that was in doubt at any of its turns.
+fn settle(edit packing: Packing, queue: [Int], terms: Terms, take patience: Int) -> Set<Int> {
   everyone = ranked(packing)
-  var patience = max_fruitless_searches
+  var doubts = Set<Int>()
   loop {
     pass = admit_each(edit packing, queue, terms, edit patience)
+    doubts.extend(pass.doubts)
     has_moved = tidy.improve(edit packing, everyone, terms)
-    if not pass.has_admitted and not has_moved { return pass.doubts }
+    if not pass.has_admitted and not has_moved { return doubts }
   }
 }
 
@@ -133,9 +141,10 @@ fn admit_each(edit packing: Packing, queue: [Int], terms: Terms, edit patience: 
         opening.apply(edit packing, party)
         pass.has_admitted = true
       }
-      :impossible => impossible.push(people)
-      :gave_up => {
-        patience -= 1
+      // A search that couldn't move households with needs hasn't tried everything.
+      :impossible if terms.may_move_needs => impossible.push(people)
+      :impossible | :gave_up => {
+        if verdict is :gave_up { patience -= 1 }
         given_up.push(people)
         pass.doubts.push(party)
       }

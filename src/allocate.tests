@@ -1,5 +1,5 @@
 import random
-import ./fixtures { packed, picture, problem, village }
+import ./fixtures { counts, packed, picture, problem, village }
 import ./model
 
 fn outcome(shelters: Str, households: Str) -> Text {
@@ -38,6 +38,26 @@ test "a search that gives up leaves a doubt, and one that finishes doesn't" {
   crowded = solve(problem("aaaaa ".repeat(20), "aa ".repeat(42)))
   expect crowded.doubts == [40, 41] and crowded.shelter_of.count(at => at is none) == 2
   expect solve(problem("aaaaa ".repeat(3), "aa ".repeat(8))).doubts == []
+}
+
+test "a doubt lasts when a household that ranks lower takes the room" {
+  // All but the last household fit exactly, but the search can't find room for the 17th.
+  shelters = "ssssssaabdd sssaapbdd sssaap sssssssaaabbbdd ssssaapd sssssaapbdd"
+  households = "b a sa ssb ssb bd ssapdd ssad sab sssp ssaa sap ssa ssbd sp ssaad sssad ssadd sssa"
+  allocation = solve(problem(shelters, households))
+  expect picture(allocation.shelter_of) == "5443015134210323-05" and allocation.doubts == [16]
+}
+
+test "a doubt lasts when a later round lends the beds" {
+  // A swap would have let the third household in.
+  hasty = solve(problem("aaaaaa aaaaa", "aaaaa aaa aaa as"), patience: 0)
+  expect picture(hasty.shelter_of) == "01-1" and hasty.doubts == [2]
+}
+
+test "a household is in doubt if those with needs had to stay put at its turn" {
+  // The pair would fit if sp moved, and the single person gets the bed that's left.
+  allocation = solve(problem("abd sspd", "s sb ss pd sp ad"))
+  expect picture(allocation.shelter_of) == "1--01-" and allocation.doubts == [2]
 }
 
 test "members without needs don't take the beds of people who need them" {
@@ -130,4 +150,33 @@ test "households without needs make no difference to which others are placed" (s
   expect with_needs.chosen(party => alone[party] is not none) == world.chosen(party => {
     together[party] is not none and model.needs_special_bed(world.households[party])
   })
+}
+
+// Too large for the model to search, but the shelters are made to hold exactly these households.
+fn exactly_full_world(seed: u64) -> World {
+  var rng = random.new(seed)
+  var shelters = List.filled(rng.between(3, 9), Counts {})
+  households = List.filled_by(rng.between(10, 40), _ => model.draw(edit rng, 4, 2))
+  for people in households {
+    edit shelter = shelters[rng.below(shelters.size)]
+    shelter = shelter.plus(people)
+  }
+
+  World { shelters, households }
+}
+
+test "where there's room for everyone, each household is placed or in doubt" (seed: u64) {
+  set_time_limit(120s)
+  world = exactly_full_world(seed)
+
+  // Latecomers rank last in their round, and use up any room that a search missed.
+  latecomer = counts(if seed % 2 == 0 { "s" } else { "sssa" })
+  Allocation { shelter_of, doubts } =
+    World { ..world, households: world.households + List.filled(4, latecomer) }.solve()
+
+  for party, people in world.households {
+    if model.needs_special_bed(people) or not model.needs_special_bed(latecomer) {
+      expect (shelter_of[party] is none) == doubts.has(party)
+    }
+  }
 }
