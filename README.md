@@ -38,7 +38,7 @@ Households are admitted in three rounds:
    someone who needs both come first, then powered, then accessible. Within each, more members with
    needs come first, and then fewer members without.
 2. The rest of those with needs, whose other members may now borrow special beds. Those with the
-   fewest such members come first.
+   fewest such members come first, and then they go in the order of round 1.
 3. Households with no special needs, largest first. They may borrow the special beds that are left.
 
 Ties go by the order of the file. A household gets the nearest shelter with room. If there's none,

@@ -68,6 +68,11 @@ test "members without needs don't take the beds of people who need them" {
 
 test "those who would borrow fewer beds go first" { expect outcome("baaa", "bsss as") == "-0" }
 
+test "among those who would borrow as many, the greater need goes first" {
+  expect outcome("bb", "as ps") == "-0"
+  expect outcome("bb", "as as") == "0-"
+}
+
 test "a household borrows elsewhere so that another with needs can be placed" {
   expect outcome("asd aa", "as ad") == "10"
 }
