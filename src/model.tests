@@ -63,6 +63,19 @@ fn can_add(
   false
 }
 
+// The fewest features that the beds of these households can have, where a bed that's both has two.
+// They have to fit. It takes away every bed that they can do without, the best first.
+pub fn features_used(shelter: Counts, households: [Counts]) -> Int {
+  people = households.flat_map(household => one_by_one(household))
+  all_beds = one_by_one(shelter)
+  var kept = List<Features>()
+  for at, bed in all_beds {
+    if not can_sleep(people, kept + all_beds[at + 1..]) { kept.push(bed) }
+  }
+
+  kept.sum(bed => Int(bed.accessible) + Int(bed.powered))
+}
+
 pub fn needs_special_bed(household: Counts) -> Bool {
   one_by_one(household).any(person => person.accessible or person.powered)
 }

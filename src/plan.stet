@@ -23,7 +23,12 @@ pub data Plan {
   doubts: List<Int> = [],   // The unplaced households that a longer search might have placed.
 }
 
-pub fn make(region: Region, scenario: Scenario) -> Plan {
+// Only tests pass `patience`, which is for `allocate.solve`.
+pub fn make(
+  region: Region,
+  scenario: Scenario,
+  patience: Int = allocate.max_fruitless_searches,
+) -> Plan {
   roads = RoadMap(region, scenario)
   var plan = Plan {
     outcomes: region.households.map(_ => Outcome.cut_off),
@@ -31,7 +36,7 @@ pub fn make(region: Region, scenario: Scenario) -> Plan {
   }
 
   for district in roads.districts {
-    if not district.shelters.is_empty() { plan.add_district(region, roads, district) }
+    if not district.shelters.is_empty() { plan.add_district(region, roads, district, patience) }
   }
 
   plan
@@ -63,8 +68,8 @@ fn neighbors_of(region: Region, roads: RoadMap, district: District, at: Int) -> 
     .sorted_by(other => roads.meters(place, district.shelters[other]))
 }
 
-fn Plan.add_district(edit self, region: Region, roads: RoadMap, district: District) {
-  allocation = allocate.solve(problem_of(region, roads, district))
+fn Plan.add_district(edit self, region: Region, roads: RoadMap, district: District, patience: Int) {
+  allocation = allocate.solve(problem_of(region, roads, district), patience)
   for party in allocation.doubts { @doubts.push(district.households[party]) }
 
   var guests = district.shelters.map(_ => List<Int>()), unplaced = List<Int>()

@@ -1,8 +1,8 @@
-import random
 import ./audit
+import ./drawn
 import ./fixtures { counts, valley }
 import ./model
-import ./region { Household, Road, Shelter }
+import ./region { Household, Shelter }
 
 test "a plan has beds, routes, reasons and what's left" {
   region = valley()
@@ -39,39 +39,6 @@ test "a doubt names the household by its place in the whole file" {
   expect make(region, region.scenarios[0]).doubts == [41]
 }
 
-// Roads may be loops, run side by side or have no length, and a third of them are closed.
-fn random_region(seed: u64, max_shelters: Int, max_beds: Int, max_households: Int) -> Region {
-  var rng = random.new(seed)
-  places = List.filled_by(1 + rng.below(6), place => "{place}")
-  roads = List.filled_by(rng.below(14), road => Road {
-    name: "{road}",
-    from: rng.below(places.size),
-    to: rng.below(places.size),
-    meters: u32(rng.below(5)),
-  })
-
-  shelters = List.filled_by(rng.below(max_shelters + 1), shelter => Shelter {
-    name: "{shelter}",
-    place: rng.below(places.size),
-    capacity: model.draw(edit rng, max_beds, max_beds / 2),
-  })
-
-  households = List.filled_by(rng.below(max_households + 1), household => Household {
-    name: "{household}",
-    place: rng.below(places.size),
-    people: model.draw(edit rng, 4, 2),
-  })
-
-  closed_roads = Set.of(List.filled_by(roads.size / 3, _ => rng.below(roads.size)))
-  Region {
-    places,
-    roads,
-    shelters,
-    households,
-    scenarios: [Scenario { name: "any", closed_roads }],
-  }
-}
-
 // The least distance from one place to each other, found by trying every road over and over.
 fn distances(region: Region, from: Int) -> List<Int?> {
   var best: List<Int?> = region.places.map(_ => none)
@@ -89,9 +56,8 @@ fn distances(region: Region, from: Int) -> List<Int?> {
   best
 }
 
-test "any small region's plan keeps the rules, and takes the shortest routes" (seed: u64) {
-  region = random_region(seed, 4, 8, 10)
-  plan = make(region, region.scenarios[0])
+fn check_plan(region: Region, patience: Int = allocate.max_fruitless_searches) {
+  plan = make(region, region.scenarios[0], patience)
   audit.check(region, region.scenarios[0], plan)
   for number, household in region.households {
     from_home = distances(region, household.place)
@@ -99,6 +65,69 @@ test "any small region's plan keeps the rules, and takes the shortest routes" (s
     expect (outcome is :cut_off) == region.shelters.all(shelter => from_home[shelter.place] is none)
     if outcome is :placed(stay) {
       expect from_home[region.shelters[stay.shelter].place] == stay.route.meters
+    }
+  }
+}
+
+test "any small region's plan keeps the rules, and takes the shortest routes" (seed: u64) {
+  check_plan(drawn.small_region(seed))
+}
+
+test "so does a crowded region's" (seed: u64) {
+  set_time_limit(120s)
+  check_plan(drawn.crowded_region(seed))
+}
+
+test "so does a plan whose searches all give up after one move" (seed: u64) {
+  check_plan(drawn.small_region(seed), patience: 0)
+  check_plan(drawn.crowded_region(seed), patience: 0)
+}
+
+test "the crowded regions do reach the search's limit" {
+  set_time_limit(120s)
+  regions = List.filled_by(100, seed => drawn.crowded_region(u64(seed)))
+  expect regions.count(region => not make(region, region.scenarios[0]).doubts.is_empty()) >= 5
+}
+
+fn guests_of(plan: Plan, shelter: Int) -> List<Int> {
+  List
+    .filled_by(plan.outcomes.size, number => number)
+    .filter(number => plan.outcomes[number] is :placed(stay) and stay.shelter == shelter)
+}
+
+// How many more features of a shelter's beds are used if a household is there, or none if there's
+// no room for it.
+fn features_taken(region: Region, plan: Plan, number: Int, shelter: Int) -> Int? {
+  capacity = region.shelters[shelter].capacity
+  others = guests_of(plan, shelter)
+    .filter(guest => guest != number)
+    .map(guest => region.households[guest].people)
+  together = others + [region.households[number].people]
+  if not model.can_house(capacity, together) { return none }
+  model.features_used(capacity, together) - model.features_used(capacity, others)
+}
+
+test "nobody passes a nearer shelter with room, but to free special beds that are wanted" (
+  seed: u64,
+) {
+  region = drawn.small_region(seed)
+  plan = make(region, region.scenarios[0])
+  for number, household in region.households {
+    :placed(stay) = plan.outcomes[number] else continue
+    from_home = distances(region, household.place)
+    var is_wanted = false
+    for other, Household { place, people, .. } in region.households {
+      if plan.outcomes[other] is not :placed(_) and from_home[place] is not none {
+        is_wanted = is_wanted or model.needs_special_bed(people)
+      }
+    }
+
+    taken_here = features_taken(region, plan, number, stay.shelter) else panic("it's there")
+    for at, shelter in region.shelters {
+      meters = from_home[shelter.place] else continue
+      taken_there = features_taken(region, plan, number, at) else continue
+      if meters < stay.route.meters { expect is_wanted and taken_here < taken_there }
+      if is_wanted { expect taken_here <= taken_there }
     }
   }
 }

@@ -77,9 +77,8 @@ test "places go by README.md's three rounds and their ties" (seed: u64) {
 
     // Round 3 may have to leave households with needs where they are. The first household to lose
     // by that has to be counted in the note, and later ones may get its room.
-    if turns(households, :third).first_where(at => actual[at] != ranked[at]) is some(number) {
-      expect allocation.doubts.has(number)
-    }
+    changed = turns(households, :third).filter(number => actual[number] != ranked[number])
+    expect changed.is_empty() or allocation.doubts.has(changed[0])
   }
 }
 
@@ -89,4 +88,31 @@ test "the exception covers a loan that's called in, and not just any change of o
   ranked = admissions(shelters, households)
   expect has_reclaimed(shelters, households, ranked, [true, true, true, false])
   expect not has_reclaimed([counts("b")], [counts("p"), counts("a")], [true, false], [false, true])
+}
+
+test "while nobody has to be moved, each gets the nearest room at its turn" (seed: u64) {
+  // With one kind of bed, nothing is lent.
+  bed = counts(each("s", "a"))
+  var rng = random.new(seed)
+  var free = List.filled_by(rng.between(2, 9), _ => rng.between(4, 12))
+  shelters = free.map(size => bed.times(size))
+
+  // Each shelter can waste three beds at most, so there's always room.
+  var sizes = List<Int>()
+  while sizes.sum() < free.sum() - 3 * free.size { sizes.push(rng.between(1, 4)) }
+  households = sizes.map(size => bed.times(size))
+  var problem = village(shelters, households)
+  problem.meters = households.map(_ => shelters.map(_ => rng.below(9)))
+  for number in 0..households.size { problem.parties[number].home = number }
+
+  shelter_of = allocate.solve(problem).shelter_of
+  for number in turns(households, :first) + turns(households, :third) {
+    nearest = List
+        .filled_by(free.size, shelter => shelter)
+        .filter(shelter => free[shelter] >= sizes[number])
+        .min_by(shelter => problem.meters[number][shelter])
+      else panic("there's always room")
+    expect shelter_of[number] == nearest
+    free[nearest] -= sizes[number]
+  }
 }
