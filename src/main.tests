@@ -1,4 +1,8 @@
 import server/scenarios { CommandResult, run_command, write_file }
+import ./beds { Counts }
+import ./drawn
+import ./reader { Reader }
+import ./region { Road, Scenario }
 
 fn with_files(scene: fn()) {
   files: [(Str, [u8])] = [
@@ -60,5 +64,77 @@ test "a missing file or operand exits with 2" with scenarios {
       == CommandResult { exit_code: 2, stderr: "shelters: none: no such file or folder\n" }
     expect run_command("r s h").exit_code == 2
     expect run_command("--help").stdout.contains("scenario,closed_road")
+  })
+}
+
+// A drawn region with three scenarios, in which every place is on a road, as the files require.
+fn region_for_files(seed: u64) -> Region {
+  var region = drawn.small_region(seed)
+  for edit road in region.roads { road.meters *= 505 }
+  region.roads = List.filled_by(region.places.size, at => Road {
+    name: "L{at}",
+    from: at,
+    to: at,
+    meters: 0,
+  }) + region.roads
+
+  all_roads = Set.of(List.filled_by(region.roads.size, road => Int(road)))
+  region.scenarios.push(Scenario { name: "calm", closed_roads: Set() })
+  region.scenarios.push(Scenario { name: "ice", closed_roads: all_roads })
+  region
+}
+
+fn row_of(name: Str, place: Str, counts: Counts) -> Text {
+  Counts { standard, accessible, powered, both, pets } = counts
+  "{name},{place},{standard},{accessible},{powered},{both},{pets}"
+}
+
+fn write_rows(path: Str, header: Str, rows: [Text]) {
+  write_file(path, "{header}\n{rows.join("\n")}")
+}
+
+fn write_region(region: Region) {
+  places = region.places
+  write_rows("r", "road,from,to,km", region.roads.map(road => {
+    "{road.name},{places[road.from]},{places[road.to]},{F64(road.meters) / 1000.0}"
+  }))
+
+  write_rows(
+    "s",
+    "shelter,place,standard,accessible,powered,both,pets",
+    region.shelters.map(shelter => {
+      row_of(shelter.name, places[shelter.place], shelter.capacity)
+    }),
+  )
+
+  write_rows(
+    "h",
+    "household,place,standard,accessible,powered,both,pets",
+    region.households.map(household => {
+      row_of(household.name, places[household.place], household.people)
+    }),
+  )
+
+  var closures = List<Text>()
+  for scenario in region.scenarios {
+    closures.push("{scenario.name},")
+    for road in scenario.closed_roads { closures.push("{scenario.name},{region.roads[road].name}") }
+  }
+
+  write_rows("c", "scenario,closed_road", closures)
+}
+
+test "any region's files print its plans and their summary" (seed: u64) with scenarios {
+  region = region_for_files(seed)
+  plans = region.scenarios.map(scenario => plan.make(region, scenario))
+  with_files(() => {
+    write_region(region)
+    run = run_command("r s h c")
+    expect run.exit_code == 0 and run.stderr == ""
+
+    var printed = Reader(region, run.stdout)
+    for at, scenario in region.scenarios { printed.expect_plan(scenario, plans[at]) }
+    printed.expect_summary(plans)
+    expect printed.is_done()
   })
 }

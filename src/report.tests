@@ -1,4 +1,6 @@
+import ./drawn
 import ./fixtures { valley }
+import ./reader { Reader }
 
 test "a plan is written in full" {
   region = valley()
@@ -63,4 +65,18 @@ test "a plan says when its search gave up" {
   expect text.contains(
     "so more might fit.\nThat affects 1 of the unplaced households, 1 with special"
   )
+}
+
+test "any plan's text reads back as that plan" (seed: u64, scale: u16) {
+  var region = each(drawn.small_region(seed), drawn.crowded_region(seed))
+  for edit road in region.roads { road.meters *= scale }
+
+  // With no patience, many plans have a note.
+  made = plan.make(region, region.scenarios[0], patience: 0)
+  var text = ""
+  write_plan(region, region.scenarios[0], made, s => text.add(s))
+
+  var printed = Reader(region, text)
+  printed.expect_plan(region.scenarios[0], made)
+  expect printed.is_done()
 }
