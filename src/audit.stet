@@ -2,7 +2,7 @@
 // alone, and calls nothing of the search's, so that a slip there can't hide itself here.
 
 import graph
-import ./beds { Counts }
+import ./beds { Bedding, Counts }
 import ./plan { Plan, Refusal, Stay }
 import ./region { Household, Region, Scenario }
 
@@ -18,6 +18,7 @@ pub type Fault =
 pub fn check(region: Region, scenario: Scenario, plan: Plan) {
   reachable = Reachable(region, scenario)
   var room = region.shelters.map(shelter => shelter.capacity), left = copy room
+  var lent = region.shelters.map(_ => Counts {})
   for number, household in region.households {
     :placed(stay) = plan.outcomes[number] else continue
     if not stay.bedding.is_real() or stay.bedding.people() != household.people {
@@ -27,27 +28,35 @@ pub fn check(region: Region, scenario: Scenario, plan: Plan) {
     if not is_open_route(region, scenario, household, stay) { fail Fault.wrong_route }
     room[stay.shelter] = room[stay.shelter].minus(household.people)
     left[stay.shelter] = left[stay.shelter].minus(stay.bedding.beds())
+    lent[stay.shelter] = lent[stay.shelter].plus(loans(stay.bedding))
   }
 
   if left != plan.left or not left.all(counts => counts.is_real()) { fail Fault.wrong_capacity }
 
+  for number, household in region.households {
+    if plan.outcomes[number] is not :turned_away(_) { continue }
+    if reachable.from(household.place).any(at => room[at].can_hold(household.people)) {
+      fail Fault.room_overlooked
+    }
+  }
+
+  check_special_beds(region, plan, reachable)
+
+  // The reasons come last, since a household that should have a place can't have a true one.
   for number, household in region.households {
     shelters = reachable.from(household.place)
     match plan.outcomes[number] {
       :placed(_) => {}
       :cut_off => if not shelters.is_empty() { fail Fault.wrong_reason }
       :turned_away(refusals) => {
-        if shelters.any(at => room[at].can_hold(household.people)) { fail Fault.room_overlooked }
         if shelters.is_empty()
             or refusals.map(refusal => refusal.shelter) != shelters
-            or not refusals.all(refusal => is_true(refusal, household.people, region, plan)) {
+            or not refusals.all(refusal => is_true(refusal, household.people, region, plan, lent)) {
           fail Fault.wrong_reason
         }
       }
     }
   }
-
-  check_special_beds(region, plan, reachable)
 }
 
 // Places that are joined by open roads have the same label.
@@ -82,12 +91,24 @@ fn is_open_route(region: Region, scenario: Scenario, household: Household, stay:
     and route.meters == route.roads.sum(number => Int(region.roads[number].meters))
 }
 
-fn is_true(refusal: Refusal, people: Counts, region: Region, plan: Plan) -> Bool {
+// What handing back a household's borrowed beds would add to what's left. Its members would still
+// need a bed each.
+fn loans(bedding: Bedding) -> Counts {
+  special = Counts {
+    accessible: bedding.standard_in_accessible,
+    powered: bedding.standard_in_powered,
+    both: bedding.standard_in_both,
+  }
+
+  Counts { ..special, standard: -special.total() }
+}
+
+fn is_true(refusal: Refusal, people: Counts, region: Region, plan: Plan, lent: [Counts]) -> Bool {
   not refusal.lacks.is_empty() and refusal.lacks.all(lack => {
     lack.needed == people.amount(lack.resource)
       and lack.left == plan.left[refusal.shelter].amount(lack.resource)
       and lack.capacity == region.shelters[refusal.shelter].capacity.amount(lack.resource)
-      and lack.needed > lack.left
+      and lack.needed > lack.left + lent[refusal.shelter].amount(lack.resource)
   })
 }
 

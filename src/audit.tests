@@ -1,4 +1,3 @@
-import ./beds { Bedding }
 import ./fixtures { counts, valley }
 import ./lacks
 import ./occupancy
@@ -69,7 +68,7 @@ test "a false or incomplete reason is caught" {
 }
 
 // Checks a plan in which everyone is at one place, and goes to the shelter that a picture shows.
-fn check_picture(shelters: Str, households: Str, where_to: Str) {
+fn check_picture(shelters: Str, households: Str, where_to: Str, blames_loans: Bool = false) {
   region = Region {
     places: ["Green"],
     roads: [],
@@ -80,6 +79,7 @@ fn check_picture(shelters: Str, households: Str, where_to: Str) {
 
   var made = Plan { outcomes: region.households.map(_ => plan.Outcome.cut_off), left: [] }
   everyone = List.filled_by(where_to.size, number => number)
+  var lent = List<Counts>()
   for shelter, Shelter { capacity, .. } in region.shelters {
     guests = everyone.filter(number => where_to[number..].starts_with("{shelter}"))
     filled = occupancy.share_out(guests.map(guest => region.households[guest].people), capacity)
@@ -89,13 +89,14 @@ fn check_picture(shelters: Str, households: Str, where_to: Str) {
     }
 
     made.left.push(filled.left)
+    lent.push(if blames_loans { Counts {} } else { filled.lent() })
   }
 
   for number in everyone.filter(number => where_to[number] == '-') {
     people = region.households[number].people
     made.outcomes[number] = :turned_away(Frozen.of(List.filled_by(made.left.size, shelter => {
       capacity = region.shelters[shelter].capacity
-      Refusal { shelter, lacks: lacks.find(people, capacity, made.left[shelter], Counts {}) }
+      Refusal { shelter, lacks: lacks.find(people, capacity, made.left[shelter], lent[shelter]) }
     })))
   }
 
@@ -118,4 +119,10 @@ test "a special bed that's withheld from someone who needs it is caught" {
 test "a needless loan is caught, if someone with needs was turned away" {
   expect check_picture("a s", "s ad", "0-") fails :needless_loan
   check_picture("a s", "s sd", "0-")
+}
+
+test "a reason that blames a lent bed is caught" {
+  bed = each("a", "p", "b")
+  expect check_picture("s{bed}", "ss {bed}d", "0-", blames_loans: true) fails :wrong_reason
+  check_picture("s{bed}", "ss {bed}d", "0-")
 }

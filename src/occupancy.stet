@@ -5,6 +5,15 @@ import ./beds { Bedding, Counts }
 // `beddings` has an item for each household.
 pub data Occupancy { beddings: List<Bedding>, left: Counts }
 
+// The special beds that are held by people who need none.
+pub fn Occupancy.lent(self) -> Counts {
+  Counts {
+    accessible: @beddings.sum(bedding => bedding.standard_in_accessible),
+    powered: @beddings.sum(bedding => bedding.standard_in_powered),
+    both: @beddings.sum(bedding => bedding.standard_in_both),
+  }
+}
+
 // Every bed and pet space is either left over or taken by one person or pet.
 spec fn adds_up(taken: [Bedding], left: Counts, capacity: Counts) -> Bool {
   capacity.standard == left.standard + taken.sum(b => b.exact.standard)

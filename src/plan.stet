@@ -116,9 +116,5 @@ fn Plan.add_stays(
   }
 
   @left[shelter] = filled.left
-  Counts {
-    accessible: filled.beddings.sum(bedding => bedding.standard_in_accessible),
-    powered: filled.beddings.sum(bedding => bedding.standard_in_powered),
-    both: filled.beddings.sum(bedding => bedding.standard_in_both),
-  }
+  filled.lent()
 }

@@ -1,4 +1,5 @@
 import ./audit
+import ./beds { Resource }
 import ./drawn
 import ./fixtures { counts, valley }
 import ./model
@@ -128,6 +129,48 @@ test "nobody passes a nearer shelter with room, but to free special beds that ar
       taken_there = features_taken(region, plan, number, at) else continue
       if meters < stay.route.meters { expect is_wanted and taken_here < taken_there }
       if is_wanted { expect taken_here <= taken_there }
+    }
+  }
+}
+
+test "a lent bed isn't named as a lack" {
+  (offered, needs) = each(("ap", "ad"), ("pb", "ppd"), ("bb", "bbd"))
+  var region = valley()
+  region.shelters = [Shelter { name: "Hall", place: 2, capacity: counts(offered) }]
+  region.households = ["s", needs].map(name => Household { name, place: 2, people: counts(name) })
+  :turned_away(refusals) = make(region, region.scenarios[0]).outcomes[1] else panic("it has a dog")
+  expect refusals[0].lacks.map(lack => lack.resource).filter(named => named != :any_bed)
+    == [:pet_space]
+}
+
+// Plenty of the plainest thing that a planner would send to make up for a lack.
+table supply(resource: Resource) -> Counts {
+  :both       => Counts { both: 4 }
+  :accessible => Counts { accessible: 4 }
+  :powered    => Counts { powered: 4 }
+  :special    => Counts { accessible: 4, powered: 4 }
+  :any_bed    => Counts { standard: 4 }
+  :pet_space  => Counts { pets: 4 }
+}
+
+test "a reason names all that a shelter lacks, and no special bed that a swap would free" (
+  seed: u64,
+) {
+  region = drawn.small_region(seed)
+  plan = make(region, region.scenarios[0])
+  for number, outcome in plan.outcomes {
+    :turned_away(refusals) = outcome else continue
+    for Refusal { shelter, lacks: named } in refusals {
+      together = (guests_of(plan, shelter) + [number]).map(guest => region.households[guest].people)
+      capacity = region.shelters[shelter].capacity
+      var supplied = capacity
+      for lack in named { supplied = supplied.plus(supply(lack.resource)) }
+      expect model.can_house(supplied, together) and not model.can_house(capacity, together)
+
+      // With standard beds for all who need no more, nothing is lent.
+      roomy = Counts { ..capacity, standard: 99, pets: 99 }
+      expect model.can_house(roomy, together)
+        == named.all(lack => lack.resource is :any_bed | :pet_space)
     }
   }
 }
