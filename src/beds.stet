@@ -55,8 +55,27 @@ pub fn Counts.has_needs(self) -> Bool { @special() > 0 }
 // What a shelter can run out of. These overlap, since one bed can serve several needs.
 pub type Resource = both | accessible | powered | special | any_bed | pet_space
 
+// `amount` for claims, in which it can't overflow.
+pub spec fn Counts.units(self, resource: Resource) -> Int {
+  match resource {
+    :both => @both
+    :accessible => @accessible + @both
+    :powered => @powered + @both
+    :special => @accessible + @powered + @both
+    :any_bed => @standard + @accessible + @powered + @both
+    :pet_space => @pets
+  }
+}
+
+// `can_hold` for claims.
+pub spec fn Counts.covers(self, people: Counts) -> Bool {
+  every resource in Resource.all { people.units(resource) <= @units(resource) }
+}
+
 // How much of a resource some beds offer, or some people need.
 pub fn Counts.amount(self, resource: Resource) -> Int {
+  claim result == @units(resource)
+
   match resource {
     :both => @both
     :accessible => @accessible + @both
@@ -80,7 +99,11 @@ pub fn Counts.shortage(self) -> Resource? {
   none
 }
 
-pub fn Counts.can_hold(self, people: Counts) -> Bool { @minus(people).shortage() is none }
+pub fn Counts.can_hold(self, people: Counts) -> Bool {
+  claim result == @covers(people)
+
+  @minus(people).shortage() is none
+}
 
 // Which beds some people sleep in. There's no field for a bed that doesn't meet a person's needs.
 pub data Bedding {

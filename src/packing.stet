@@ -1,7 +1,7 @@
 // One district's households and shelters, and who is where so far. Both are numbered within the
 // district.
 
-import ./beds { Counts }
+import ./beds { Counts, Resource }
 
 // `home` is a row of the Problem's `meters`, which neighbors share.
 pub data Party { people: Counts, home: Int }
@@ -11,6 +11,46 @@ pub data Problem {
   capacities: List<Counts>,    // For each shelter.
   meters: List<List<Int>>,     // From each home to each shelter.
   neighbors: List<List<Int>>,  // For each shelter, the others, nearest first.
+}
+
+// How much of a resource the parties at a shelter need, all together.
+pub spec fn Problem.load(self, shelter_of: [Int?], shelter: Int, resource: Resource) -> Int {
+  opaque
+  range_list(0, @parties.size).sum(party => @share(shelter_of, party, shelter, resource))
+}
+
+spec fn Problem.share(
+  self,
+  shelter_of: [Int?],
+  party: Int,
+  shelter: Int,
+  resource: Resource,
+) -> Int {
+  is_there = 0 <= party < min(@parties.size, shelter_of.size) and shelter_of[party] == shelter
+  if is_there { @parties[party].people.units(resource) } else { 0 }
+}
+
+proof fn load_follows_a_party(problem: Problem, before: [Int?], party: Int, to: Int?) {
+  require 0 <= party < before.size, before.size == problem.parties.size
+  claim every shelter: Int {
+    every resource: Resource {
+      problem.load(before.with_item_at(party, to), shelter, resource)
+        == problem.load(before, shelter, resource)
+          - (if before[party] == shelter {
+            problem.parties[party].people.units(resource)
+          } else {
+            0
+          })
+          + (if to == shelter { problem.parties[party].people.units(resource) } else { 0 })
+    }
+  } by {
+    sum_differs_at(
+      range_list(0, before.size),
+      party,
+      other => problem.share(before, other, shelter, resource),
+      other => problem.share(before.with_item_at(party, to), other, shelter, resource),
+    )
+  }
 }
 
 // What one round of placing may do.
@@ -36,6 +76,27 @@ pub type Packing {
   // Each shelter's parties, grouped by size and needs. A group stays listed when it's empty.
   pub readonly guests: List<Map<Counts, Set<Int>>>,
 }
+  claim @shelter_of.size == @problem.parties.size
+  claim @room.size == @problem.capacities.size and @guests.size == @room.size
+  claim every place in @shelter_of {
+    if place is some(shelter) { 0 <= shelter < @room.size }
+  }
+  // `room` and `guests` never drift from `shelter_of`.
+  claim every shelter, room in @room {
+    every resource: Resource {
+      room.units(resource) + @problem.load(@shelter_of, shelter, resource)
+        == @problem.capacities[shelter].units(resource)
+    }
+  }
+  claim every shelter, groups in @guests {
+    every people, group in groups {
+      every party in group {
+        0 <= party < @shelter_of.size
+          and @shelter_of[party] == shelter
+          and @problem.parties[party].people == people
+      }
+    }
+  }
 
 pub fn Packing.new(take problem: Problem) -> Packing {
   Packing {
@@ -62,15 +123,23 @@ pub fn Packing.has_unplaced_needs(self) -> Bool {
 
 pub fn Packing.place(edit self, party: Int, shelter: Int) {
   require @shelter_of[party] is none
+  claim @problem == old @problem
+  claim @shelter_of == (old @shelter_of).with_item_at(party, shelter)
 
+  people = @people(party)
+  proof load_follows_a_party(@problem, @shelter_of, party, shelter)
   @shelter_of[party] = shelter
-  @room[shelter] = @room[shelter].minus(@people(party))
-  @guests[shelter].get_or_insert(@people(party), Set()).add(party)
+  @room[shelter] = @room[shelter].minus(people)
+  @guests[shelter].get_or_insert(people, Set()).add(party)
 }
 
 pub fn Packing.remove(edit self, party: Int) {
+  claim @problem == old @problem
+  claim @shelter_of == (old @shelter_of).with_item_at(party, none)
+
   shelter = @shelter_of[party] else panic("only a guest is removed")
   people = @people(party)
+  proof load_follows_a_party(@problem, @shelter_of, party, none)
   @shelter_of[party] = none
   @room[shelter] = @room[shelter].plus(people)
   edit group = @guests[shelter].get(people) else panic("a guest is in a group")
