@@ -6,7 +6,7 @@
 // 2. The remaining households with needs, whose other members may now spill into special beds.
 // 3. Households with no needs.
 
-import ./beds { Counts }
+import ./beds { Counts, Resource }
 import ./packing { Packing, Problem, Terms }
 import ./reshuffle
 import ./tidy
@@ -22,6 +22,18 @@ pub const max_fruitless_searches = 100
 
 // Tests lower `patience`, so that searches give up in districts that are small enough to check.
 pub fn solve(take problem: Problem, patience: Int = max_fruitless_searches) -> Allocation {
+  // Each party has one of the district's shelters or none, and no shelter is overfilled.
+  claim result.shelter_of.size == (old problem).parties.size
+  claim every place in result.shelter_of {
+    if place is some(shelter) { 0 <= shelter < (old problem).capacities.size }
+  }
+
+  claim every shelter, capacity in (old problem).capacities {
+    every resource: Resource {
+      (old problem).load(result.shelter_of, shelter, resource) <= capacity.units(resource)
+    }
+  }
+
   var packing = Packing(problem)
   queue = ranked(packing)
   with_needs = queue.filter(party => packing.people(party).has_needs())
@@ -36,28 +48,60 @@ pub fn solve(take problem: Problem, patience: Int = max_fruitless_searches) -> A
   Allocation { shelter_of: packing.shelter_of, doubts }
 }
 
+spec fn places_only(packing: Packing, queue: [Int]) -> Bool {
+  every party, place in packing.shelter_of { place is none or queue.has(party) }
+}
+
 // Round 2, in which those who would borrow the fewest beds go first. Returns the doubts.
 fn admit_with_spilling(edit packing: Packing, with_needs: [Int], patience: Int) -> Set<Int> {
+  proved require packing.overfills_none(), places_only(packing, with_needs)
+  claim packing.problem == old packing.problem, packing.overfills_none()
+
   queue = with_needs.sorted_by(party => packing.people(party).standard)
   var doubts = Set<Int>()
 
   // This ends because each reclaim places one more party that has no member without needs, and such
   // a party never loses its place.
   loop {
+    invariant packing.problem == old packing.problem and packing.overfills_none()
+    invariant places_only(packing, queue)
+
     doubts.add_all(settle(edit packing, queue, :any_bed, patience))
     (party, shelter) = find_reclaim(packing, queue) else return doubts
-    for other in reverse queue {
-      if packing.room[shelter].can_hold(packing.people(party)) { break }
-      if packing.shelter_of[other] == shelter { packing.remove(other) }
+    reclaim(edit packing, party, shelter, queue)
+  }
+}
+
+// Turns out the shelter's parties, starting with the last in the queue, until `party` fits.
+fn reclaim(edit packing: Packing, party: Int, shelter: Int, queue: [Int]) {
+  require 0 <= party < packing.problem.parties.size, 0 <= shelter < packing.problem.capacities.size
+  proved require packing.overfills_none(), places_only(packing, queue)
+  proved require packing.problem.capacities[shelter].covers(packing.people(party))
+  claim packing.problem == old packing.problem, packing.overfills_none()
+
+  for at, other in reverse queue {
+    invariant every guest, place in packing.shelter_of {
+      place != shelter or queue[..at].has(guest)
     }
 
-    packing.place(party, shelter)
+    invariant packing.problem == old packing.problem and packing.overfills_none()
+
+    if packing.room[shelter].can_hold(packing.people(party)) { break }
+    if packing.shelter_of[other] == shelter { packing.remove(other) }
   }
+
+  packing.place(party, shelter)
 }
 
 // Finds an unplaced party in which everyone has needs, and a shelter that would hold it if people
 // without needs weren't in its special beds. The moves of round 2 can bring that about.
 fn find_reclaim(packing: Packing, queue: [Int]) -> (Int, Int)? {
+  claim if result is some((claimant, at)) {
+    queue.has(claimant)
+      and 0 <= at < packing.room.size
+      and packing.problem.capacities[at].covers(packing.people(claimant))
+  }
+
   for party in queue {
     people = packing.people(party)
     if packing.shelter_of[party] is not none or people.standard > 0 { continue }
@@ -76,6 +120,9 @@ fn admit_the_rest(
   without_needs: [Int],
   patience: Int,
 ) -> Set<Int> {
+  proved require packing.overfills_none()
+  claim packing.problem == old packing.problem, packing.overfills_none()
+
   var trial = packing
   doubts = settle(edit trial, without_needs, :any_bed, patience)
   if is_fair(trial, with_needs, without_needs) {
@@ -104,9 +151,14 @@ fn is_fair(take packing: Packing, with_needs: [Int], without_needs: [Int]) -> Bo
 // Admits parties and tidies until nothing changes, since any move can open a way in for a party
 // whose search gave up. Returns every party that was in doubt at any of its turns.
 fn settle(edit packing: Packing, queue: [Int], terms: Terms, take patience: Int) -> Set<Int> {
+  proved require packing.overfills_none()
+  claim packing.follows(old packing, queue)
+
   everyone = ranked(packing)
   var doubts = Set<Int>()
   loop {
+    invariant packing.follows(old packing, queue)
+
     pass = admit_each(edit packing, queue, terms, edit patience)
     doubts.extend(pass.doubts)
     has_moved = tidy.improve(edit packing, everyone, terms)
@@ -118,8 +170,13 @@ type Pass { has_admitted: Bool = false, doubts: List<Int> = [] }
 
 // Offers each unplaced party a place, in turn.
 fn admit_each(edit packing: Packing, queue: [Int], terms: Terms, edit patience: Int) -> Pass {
+  proved require packing.overfills_none()
+  claim packing.follows(old packing, queue)
+
   var pass = Pass {}, impossible = List<Counts>(), given_up = List<Counts>()
   for party in queue {
+    invariant packing.follows(old packing, queue)
+
     if packing.shelter_of[party] is not none { continue }
 
     // Where one household didn't fit, another that needs at least as much of everything won't.

@@ -72,6 +72,9 @@ pub spec fn Counts.covers(self, people: Counts) -> Bool {
   every resource in Resource.all { people.units(resource) <= @units(resource) }
 }
 
+// Given a shelter's beds minus its people, whether there's too little of anything.
+pub spec fn Counts.is_short(self) -> Bool { not @covers(Counts {}) }
+
 // How much of a resource some beds offer, or some people need.
 pub fn Counts.amount(self, resource: Resource) -> Int {
   claim result == @units(resource)

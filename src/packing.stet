@@ -4,7 +4,7 @@
 import ./beds { Counts, Resource }
 
 // `home` is a row of the Problem's `meters`, which neighbors share.
-pub data Party { people: Counts, home: Int }
+pub data Party { people: Counts, home: Int } where people.is_real()
 
 pub data Problem {
   parties: List<Party>,        // In the order of the households file.
@@ -16,6 +16,10 @@ pub data Problem {
 // How much of a resource the parties at a shelter need, all together.
 pub spec fn Problem.load(self, shelter_of: [Int?], shelter: Int, resource: Resource) -> Int {
   opaque
+
+  claim result >= 0
+  claim shelter_of.has(shelter) or result == 0
+
   range_list(0, @parties.size).sum(party => @share(shelter_of, party, shelter, resource))
 }
 
@@ -76,6 +80,7 @@ pub type Packing {
   // Each shelter's parties, grouped by size and needs. A group stays listed when it's empty.
   pub readonly guests: List<Map<Counts, Set<Int>>>,
 }
+  claim every capacity in @problem.capacities { capacity.is_real() }
   claim @shelter_of.size == @problem.parties.size
   claim @room.size == @problem.capacities.size and @guests.size == @room.size
   claim every place in @shelter_of {
@@ -99,11 +104,32 @@ pub type Packing {
   }
 
 pub fn Packing.new(take problem: Problem) -> Packing {
+  require problem.capacities.all(capacity => capacity.is_real())
+  claim result.problem == Frozen.of(old problem), result.overfills_none()
+  claim every place in result.shelter_of { place is none }
+
   Packing {
     shelter_of: problem.parties.map(_ => none),
     room: problem.capacities,
     guests: problem.capacities.map(_ => Map()),
     problem: Frozen.of(problem),
+  }
+}
+
+// This isn't a claim on the type, because it's false halfway through a swap.
+pub spec fn Packing.overfills_none(self) -> Bool {
+  every room in @room { not room.is_short() }
+}
+
+// No shelter is overfilled, nobody has lost a place since `before`, and only `newcomers` may have
+// gained one.
+pub spec fn Packing.follows(self, before: Packing, newcomers: [Int]) -> Bool {
+  @problem == before.problem and @overfills_none() and every party, place in @shelter_of {
+    if before.shelter_of[party] is none {
+      place is none or newcomers.has(party)
+    } else {
+      place is not none
+    }
   }
 }
 
@@ -125,6 +151,9 @@ pub fn Packing.place(edit self, party: Int, shelter: Int) {
   require @shelter_of[party] is none
   claim @problem == old @problem
   claim @shelter_of == (old @shelter_of).with_item_at(party, shelter)
+  claim if (old self).overfills_none() and (old @room)[shelter].covers(@people(party)) {
+    @overfills_none()
+  }
 
   people = @people(party)
   proof load_follows_a_party(@problem, @shelter_of, party, shelter)
@@ -136,6 +165,7 @@ pub fn Packing.place(edit self, party: Int, shelter: Int) {
 pub fn Packing.remove(edit self, party: Int) {
   claim @problem == old @problem
   claim @shelter_of == (old @shelter_of).with_item_at(party, none)
+  claim if (old self).overfills_none() { @overfills_none() }
 
   shelter = @shelter_of[party] else panic("only a guest is removed")
   people = @people(party)
@@ -146,9 +176,26 @@ pub fn Packing.remove(edit self, party: Int) {
   _ = group.swap_remove(party)
 }
 
+pub data Move { people: Counts, from: Int, to: Int }
+
+// How much more of a resource is needed at a shelter after the move.
+pub spec fn Move.inflow(self, shelter: Int, resource: Resource) -> Int {
+  (if @to == shelter { @people.units(resource) } else { 0 })
+    - (if @from == shelter { @people.units(resource) } else { 0 })
+}
+
 // Of the parties at `from` that are made up of `people`, moves the one whose trip grows least,
 // or the last in the file if that's a tie.
-pub fn Packing.move_one(edit self, people: Counts, from: Int, to: Int) {
+pub fn Packing.move_one(edit self, move: Move) {
+  claim @problem == old @problem
+  claim every party, place in @shelter_of { (place is none) == ((old @shelter_of)[party] is none) }
+  claim every shelter, room in @room {
+    every resource: Resource {
+      room.units(resource) + move.inflow(shelter, resource) == (old @room)[shelter].units(resource)
+    }
+  }
+
+  Move { people, from, to } = move
   group = @guests[from].get(people) else panic("a move is from a group")
   party = group.keys().min_by(party => (@meters(party, to) - @meters(party, from), -party))
     else panic("a move is from a group that isn't empty")
@@ -164,6 +211,10 @@ pub fn Packing.has_room_in_total(self, people: Counts, terms: Terms) -> Bool {
 }
 
 pub fn Packing.nearest_with_room(self, party: Int, terms: Terms) -> Int? {
+  claim if result is some(nearest) {
+    0 <= nearest < @room.size and @room[nearest].covers(@people(party))
+  }
+
   people = @people(party)
   var best: Int? = none
   for shelter, room in @room {

@@ -5,16 +5,53 @@
 // Given enough steps, that finds room whenever any arrangement has it. But this is bin packing, so
 // the steps are limited, and a search that runs out of them says so.
 
-import ./beds { Counts }
-import ./packing { Packing, Terms }
-
-pub data Move { people: Counts, from: Int, to: Int }
+import ./beds { Counts, Resource }
+import ./packing { Move, Packing, Terms }
 
 // After these moves, the newcomer fits in `shelter`.
 pub data Opening { shelter: Int, moves: List<Move> }
 
+spec fn inflow(moves: [Move], shelter: Int, resource: Resource) -> Int {
+  moves.sum(move => move.inflow(shelter, resource))
+}
+
+// Each shelter has room for all who'd arrive, given those who'd leave.
+pub spec fn Opening.fits(self, rooms: [Counts], newcomer: Counts) -> Bool {
+  every shelter, room in rooms {
+    every resource: Resource {
+      inflow(@moves, shelter, resource)
+          + (if shelter == @shelter { newcomer.units(resource) } else { 0 })
+        <= room.units(resource)
+    }
+  }
+}
+
 pub fn Opening.apply(self, edit packing: Packing, newcomer: Int) {
-  for move in @moves { packing.move_one(move.people, move.from, move.to) }
+  require 0 <= newcomer < packing.problem.parties.size
+  proved require @fits(packing.room, packing.people(newcomer))
+  claim packing.problem == old packing.problem, packing.overfills_none()
+
+  // The newcomer gets a place, and nobody else gains or loses one.
+  claim every party, place in packing.shelter_of {
+    (place is none) == (party != newcomer and (old packing.shelter_of)[party] is none)
+  }
+
+  for done, move in @moves {
+    invariant packing.problem == old packing.problem
+    invariant every party, place in packing.shelter_of {
+      (place is none) == ((old packing.shelter_of)[party] is none)
+    }
+
+    invariant every shelter, room in packing.room {
+      every resource: Resource {
+        room.units(resource) + inflow(@moves[..done], shelter, resource)
+          == (old packing.room)[shelter].units(resource)
+      }
+    }
+
+    packing.move_one(move)
+  }
+
   packing.place(newcomer, @shelter)
 }
 
@@ -48,6 +85,10 @@ pub fn find_quickly(packing: Packing, party: Int, terms: Terms) -> Verdict {
 }
 
 fn find_within(packing: Packing, party: Int, terms: Terms, allowed: [Effort]) -> Verdict {
+  claim if packing.overfills_none() and result is :found(opening) {
+    opening.fits(packing.room, packing.people(party))
+  }
+
   if packing.nearest_with_room(party, terms) is some(shelter) {
     return :found(Opening { shelter, moves: [] })
   }
@@ -59,8 +100,12 @@ fn find_within(packing: Packing, party: Int, terms: Terms, allowed: [Effort]) ->
     .filter(shelter => terms.fits(people, search.firm_room[shelter]))
     .sorted_by(shelter => packing.meters(party, shelter))
   for effort in allowed {
+    invariant search.room == packing.room and search.moves.is_empty()
+
     search.was_cut_short = false
     for shelter in candidates {
+      invariant search.room == packing.room and search.moves.is_empty()
+
       search.steps_left = effort.steps / candidates.size
       if search.admit(people, shelter, effort) {
         return :found(Opening { shelter, moves: search.moves })
@@ -110,18 +155,48 @@ fn Search.new(packing: Packing, terms: Terms) -> Search {
 // This and the methods below return true as soon as no shelter is overfilled, with `moves` saying
 // how. If they return false, they've put everything back.
 fn Search.admit(edit self, people: Counts, shelter: Int, effort: Effort) -> Bool {
+  proved require @moves.is_empty()
+  claim result or (@room == old @room and @moves.is_empty())
+  claim if result and every room in old @room { not room.is_short() } {
+    Opening { shelter, moves: @moves }.fits(old @room, people)
+  }
+
   @arrive(people, shelter)
   if @relieve(shelter, effort) { return true }
   @undo_arrival(people, shelter)
   false
 }
 
+// Only a shelter that somebody has arrived at can be overfilled.
+spec fn only_arrivals_overfill(rooms: [Counts], moves: [Move], start: Int) -> Bool {
+  every shelter, room in rooms {
+    not room.is_short() or shelter == start or any move in moves { move.to == shelter }
+  }
+}
+
+// No shelter is overfilled, and the moves since `before` account for every change in room.
+spec fn Search.has_relieved(self, before: Search) -> Bool {
+  @room.size == before.room.size and every shelter, room in @room {
+    not room.is_short() and every resource: Resource {
+      room.units(resource) + inflow(@moves, shelter, resource)
+        == before.room[shelter].units(resource) + inflow(before.moves, shelter, resource)
+    }
+  }
+}
+
 fn Search.relieve(edit self, start: Int, effort: Effort) -> Bool {
+  claim result or (@room == old @room and @moves == old @moves)
+  claim if result and only_arrivals_overfill(old @room, old @moves, start) {
+    @has_relieved(old self)
+  }
+
   shelter = @find_overfilled(start) else return true
   shortage = @room[shelter].shortage()
   firm_room = @firm_room[shelter]
   var made_firm = List<(Int, Int)>()
   for at in 0..@movable[shelter].size {
+    invariant @room == old @room and @moves == old @moves
+
     Group { people, count } = @movable[shelter][at]
     @steps_left -= 1
 
@@ -145,6 +220,12 @@ fn Search.relieve(edit self, start: Int, effort: Effort) -> Bool {
 }
 
 fn Search.send_away(edit self, people: Counts, from: Int, start: Int, effort: Effort) -> Bool {
+  proved require from == start or any move in @moves { move.to == from }
+  claim result or (@room == old @room and @moves == old @moves)
+  claim if result and only_arrivals_overfill(old @room, old @moves, start) {
+    @has_relieved(old self)
+  }
+
   is_last_move = @moves.size + 1 == effort.moves
   if @steps_left <= 0 or (is_last_move and not @terms.allows(@room[from].plus(people))) {
     @was_cut_short = true
@@ -152,7 +233,10 @@ fn Search.send_away(edit self, people: Counts, from: Int, start: Int, effort: Ef
   }
 
   @room[from] = @room[from].plus(people)
+  spec after_leaving = @room
   for next in 0..@neighbors[from].size {
+    invariant @room == after_leaving and @moves == old @moves
+
     to = @neighbors[from][next]
     @steps_left -= 1
     if not @terms.fits(people, @firm_room[to]) { continue }
@@ -173,8 +257,15 @@ fn Search.send_away(edit self, people: Counts, from: Int, start: Int, effort: Ef
   false
 }
 
-// Only a shelter that somebody has arrived at can be overfilled.
 fn Search.find_overfilled(self, start: Int) -> Int? {
+  claim if result is some(found) {
+    found == start or any move in @moves { move.to == found }
+  }
+
+  claim if result is none and only_arrivals_overfill(@room, @moves, start) {
+    every room in @room { not room.is_short() }
+  }
+
   if @moves.last_where(move => not @terms.allows(@room[move.to])) is some(move) { return move.to }
 
   if @terms.allows(@room[start]) { none } else { start }

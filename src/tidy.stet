@@ -6,13 +6,20 @@ import ./packing { Packing, Terms }
 // Moves households to nearer shelters that have room. But while someone with needs is unplaced,
 // freeing special beds comes before short trips. Returns whether anyone moved.
 pub fn improve(edit packing: Packing, queue: [Int], terms: Terms) -> Bool {
+  proved require packing.overfills_none()
+  claim packing.follows(old packing, [])
+
   is_scarce = packing.has_unplaced_needs()
   var has_moved = false
 
   // This ends because each move lowers the total waste, or keeps it and shortens a trip.
   loop {
+    invariant packing.follows(old packing, [])
+
     var is_stable = true
     for party in queue {
+      invariant packing.follows(old packing, [])
+
       shelter = better_shelter(packing, party, terms, is_scarce) else continue
       packing.remove(party)
       packing.place(party, shelter)
@@ -25,6 +32,12 @@ pub fn improve(edit packing: Packing, queue: [Int], terms: Terms) -> Bool {
 }
 
 fn better_shelter(packing: Packing, party: Int, terms: Terms, is_scarce: Bool) -> Int? {
+  claim if result is some(better) {
+    0 <= better < packing.room.size
+      and packing.shelter_of[party] != better
+      and packing.room[better].covers(packing.people(party))
+  }
+
   current = try packing.shelter_of[party]
   people = packing.people(party)
   if not terms.may_move(people) { return none }
