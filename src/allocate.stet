@@ -7,6 +7,7 @@
 // 3. Households with no needs.
 
 import ./beds { Counts, Resource }
+import ./fairness { fits_nowhere, has_no_claim, is_with_needs, needs_only }
 import ./packing { Packing, Problem, Terms }
 import ./reshuffle
 import ./tidy
@@ -22,15 +23,33 @@ pub const max_fruitless_searches = 100
 
 // Tests lower `patience`, so that searches give up in districts that are small enough to check.
 pub fn solve(take problem: Problem, patience: Int = max_fruitless_searches) -> Allocation {
+  spec district = old problem
+
   // Each party has one of the district's shelters or none, and no shelter is overfilled.
-  claim result.shelter_of.size == (old problem).parties.size
+  claim result.shelter_of.size == district.parties.size
   claim every place in result.shelter_of {
-    if place is some(shelter) { 0 <= shelter < (old problem).capacities.size }
+    if place is some(shelter) { 0 <= shelter < district.capacities.size }
   }
 
-  claim every shelter, capacity in (old problem).capacities {
+  claim every shelter, capacity in district.capacities {
     every resource: Resource {
-      (old problem).load(result.shelter_of, shelter, resource) <= capacity.units(resource)
+      district.load(result.shelter_of, shelter, resource) <= capacity.units(resource)
+    }
+  }
+
+  // Rule 5: every shelter is short of something for a party that's turned away.
+  claim every party, place in result.shelter_of {
+    place is not none or fits_nowhere(district, result.shelter_of, district.parties[party].people)
+  }
+
+  // Rule 4: if it has needs, lent beds aren't the reason.
+  claim every party, place in result.shelter_of {
+    if place is none and is_with_needs(district, party) {
+      has_no_claim(
+        district,
+        needs_only(district, result.shelter_of),
+        district.parties[party].people,
+      )
     }
   }
 
@@ -45,6 +64,18 @@ pub fn solve(take problem: Problem, patience: Int = max_fruitless_searches) -> A
   doubted.add_all(admit_with_spilling(edit packing, with_needs, patience))
   doubted.add_all(admit_the_rest(edit packing, with_needs, without_needs, patience))
   doubts = queue.filter(party => packing.shelter_of[party] is none and doubted.has(party))
+  prove every party in 0..packing.shelter_of.size {
+    with_needs.has(party) == is_with_needs(district, party)
+  }
+
+  prove every party, place in packing.shelter_of {
+    if place is none and is_with_needs(district, party) {
+      fits_nowhere(district, packing.shelter_of, district.parties[party].people)
+    }
+  } by {
+    fairness.leaving_frees_room(district, packing.shelter_of, district.parties[party].people)
+  }
+
   Allocation { shelter_of: packing.shelter_of, doubts }
 }
 
@@ -52,10 +83,32 @@ spec fn places_only(packing: Packing, queue: [Int]) -> Bool {
   every party, place in packing.shelter_of { place is none or queue.has(party) }
 }
 
+spec fn overlooks_none(packing: Packing, queue: [Int]) -> Bool {
+  every party, place in packing.shelter_of {
+    if place is none and queue.has(party) {
+      not packing.has_room(packing.problem.parties[party].people)
+    }
+  }
+}
+
+spec fn withholds_none(problem: Problem, shelter_of: [Int?], queue: [Int]) -> Bool {
+  shelter_of.size == problem.parties.size and every party, place in shelter_of {
+    if place is none and queue.has(party) {
+      has_no_claim(problem, shelter_of, problem.parties[party].people)
+    }
+  }
+}
+
+spec fn are_those_without_needs(problem: Problem, queue: [Int]) -> Bool {
+  every party in 0..problem.parties.size { queue.has(party) == not is_with_needs(problem, party) }
+}
+
 // Round 2, in which those who would borrow the fewest beds go first. Returns the doubts.
 fn admit_with_spilling(edit packing: Packing, with_needs: [Int], patience: Int) -> Set<Int> {
   proved require packing.overfills_none(), places_only(packing, with_needs)
   claim packing.problem == old packing.problem, packing.overfills_none()
+  claim places_only(packing, with_needs),
+    withholds_none(packing.problem, packing.shelter_of, with_needs)
 
   queue = with_needs.sorted_by(party => packing.people(party).standard)
   var doubts = Set<Int>()
@@ -102,6 +155,10 @@ fn find_reclaim(packing: Packing, queue: [Int]) -> (Int, Int)? {
       and packing.problem.capacities[at].covers(packing.people(claimant))
   }
 
+  claim if result is none and overlooks_none(packing, queue) {
+    withholds_none(packing.problem, packing.shelter_of, queue)
+  }
+
   for party in queue {
     people = packing.people(party)
     if packing.shelter_of[party] is not none or people.standard > 0 { continue }
@@ -121,7 +178,15 @@ fn admit_the_rest(
   patience: Int,
 ) -> Set<Int> {
   proved require packing.overfills_none()
-  claim packing.problem == old packing.problem, packing.overfills_none()
+  proved require are_those_without_needs(packing.problem, without_needs)
+  proved require every party, place in packing.shelter_of {
+    place is none or is_with_needs(packing.problem, party)
+  }
+
+  proved require withholds_none(packing.problem, packing.shelter_of, with_needs)
+  claim packing.follows(old packing, without_needs, :any_bed),
+    overlooks_none(packing, without_needs)
+  claim withholds_none(packing.problem, needs_only(packing.problem, packing.shelter_of), with_needs)
 
   var trial = packing
   doubts = settle(edit trial, without_needs, :any_bed, patience)
@@ -130,17 +195,39 @@ fn admit_the_rest(
     return doubts
   }
 
-  settle(edit packing, without_needs, :needs_stay, patience)
+  fallback_doubts = settle(edit packing, without_needs, :needs_stay, patience)
+  prove needs_only(packing.problem, packing.shelter_of) == old packing.shelter_of
+  fallback_doubts
 }
 
 // Whether no unplaced party with needs has an easy way in, if those without needs give way.
 fn is_fair(take packing: Packing, with_needs: [Int], without_needs: [Int]) -> Bool {
-  for party in without_needs {
+  claim if result and are_those_without_needs(old packing.problem, without_needs) {
+    withholds_none(
+      old packing.problem,
+      needs_only(old packing.problem, old packing.shelter_of),
+      with_needs,
+    )
+  }
+
+  for at, party in without_needs {
+    invariant packing.problem == old packing.problem
+    invariant every other, place in packing.shelter_of {
+      place == if without_needs[..at].has(other) { none } else { (old packing.shelter_of)[other] }
+    }
+
     if packing.shelter_of[party] is not none { packing.remove(party) }
   }
 
+  prove if are_those_without_needs(packing.problem, without_needs) {
+    packing.shelter_of == needs_only(packing.problem, old packing.shelter_of)
+  }
+
   var tried = Set<Counts>()
-  for party in with_needs {
+  for at, party in with_needs {
+    invariant overlooks_none(packing, with_needs[..at])
+    invariant every people in tried { not packing.has_room(people) }
+
     if packing.shelter_of[party] is not none or not tried.add(packing.people(party)) { continue }
     if reshuffle.find_quickly(packing, party, :any_bed) is :found(_) { return false }
   }
@@ -152,12 +239,13 @@ fn is_fair(take packing: Packing, with_needs: [Int], without_needs: [Int]) -> Bo
 // whose search gave up. Returns every party that was in doubt at any of its turns.
 fn settle(edit packing: Packing, queue: [Int], terms: Terms, take patience: Int) -> Set<Int> {
   proved require packing.overfills_none()
-  claim packing.follows(old packing, queue)
+  claim packing.follows(old packing, queue, terms)
+  claim if terms.may_spill { overlooks_none(packing, queue) }
 
   everyone = ranked(packing)
   var doubts = Set<Int>()
   loop {
-    invariant packing.follows(old packing, queue)
+    invariant packing.follows(old packing, queue, terms)
 
     pass = admit_each(edit packing, queue, terms, edit patience)
     doubts.extend(pass.doubts)
@@ -171,11 +259,17 @@ type Pass { has_admitted: Bool = false, doubts: List<Int> = [] }
 // Offers each unplaced party a place, in turn.
 fn admit_each(edit packing: Packing, queue: [Int], terms: Terms, edit patience: Int) -> Pass {
   proved require packing.overfills_none()
-  claim packing.follows(old packing, queue)
+  claim packing.follows(old packing, queue, terms)
+  claim if terms.may_spill and not result.has_admitted { overlooks_none(packing, queue) }
 
   var pass = Pass {}, impossible = List<Counts>(), given_up = List<Counts>()
-  for party in queue {
-    invariant packing.follows(old packing, queue)
+  for at, party in queue {
+    invariant packing.follows(old packing, queue, terms)
+    invariant if terms.may_spill and not pass.has_admitted {
+      overlooks_none(packing, queue[..at])
+        and every people in impossible { not packing.has_room(people) }
+        and every people in given_up { not packing.has_room(people) }
+    }
 
     if packing.shelter_of[party] is not none { continue }
 

@@ -57,6 +57,24 @@ proof fn load_follows_a_party(problem: Problem, before: [Int?], party: Int, to: 
   }
 }
 
+pub proof fn fewer_parties_need_less(
+  problem: Problem,
+  fewer: [Int?],
+  more: [Int?],
+  shelter: Int,
+  resource: Resource,
+) {
+  require fewer.size == more.size,
+    every party, place in fewer { place is none or place == more[party] }
+  claim problem.load(fewer, shelter, resource) <= problem.load(more, shelter, resource)
+
+  sum_le(
+    range_list(0, problem.parties.size),
+    party => problem.share(fewer, party, shelter, resource),
+    party => problem.share(more, party, shelter, resource),
+  )
+}
+
 // What one round of placing may do.
 pub table Terms | may_spill: Bool | may_move_needs: Bool {
   no_spilling   | false           | true  // Only people with needs may have special beds.
@@ -71,6 +89,11 @@ pub fn Terms.allows(self, room: Counts) -> Bool {
 
 pub fn Terms.fits(self, people: Counts, room: Counts) -> Bool { @allows(room.minus(people)) }
 pub fn Terms.may_move(self, people: Counts) -> Bool { @may_move_needs or not people.has_needs() }
+
+// `may_move` for claims.
+pub spec fn Terms.frees(self, people: Counts) -> Bool {
+  @may_move_needs or people.units(:special) <= 0
+}
 
 pub type Packing {
   pub readonly problem: Frozen<Problem>,
@@ -121,14 +144,19 @@ pub spec fn Packing.overfills_none(self) -> Bool {
   every room in @room { not room.is_short() }
 }
 
-// No shelter is overfilled, nobody has lost a place since `before`, and only `newcomers` may have
-// gained one.
-pub spec fn Packing.follows(self, before: Packing, newcomers: [Int]) -> Bool {
+pub spec fn Packing.has_room(self, people: Counts) -> Bool {
+  any room in @room { room.covers(people) }
+}
+
+// No shelter is overfilled, nobody has lost a place since `before` or moved against the terms, and
+// only `newcomers` may have gained one.
+pub spec fn Packing.follows(self, before: Packing, newcomers: [Int], terms: Terms) -> Bool {
   @problem == before.problem and @overfills_none() and every party, place in @shelter_of {
     if before.shelter_of[party] is none {
       place is none or newcomers.has(party)
     } else {
-      place is not none
+      place == before.shelter_of[party]
+        or (place is not none and terms.frees(@problem.parties[party].people))
     }
   }
 }
@@ -188,7 +216,13 @@ pub spec fn Move.inflow(self, shelter: Int, resource: Resource) -> Int {
 // or the last in the file if that's a tie.
 pub fn Packing.move_one(edit self, move: Move) {
   claim @problem == old @problem
-  claim every party, place in @shelter_of { (place is none) == ((old @shelter_of)[party] is none) }
+  claim every party, place in @shelter_of {
+    place == (old @shelter_of)[party]
+      or (place == move.to
+        and (old @shelter_of)[party] == move.from
+        and @problem.parties[party].people == move.people)
+  }
+
   claim every shelter, room in @room {
     every resource: Resource {
       room.units(resource) + move.inflow(shelter, resource) == (old @room)[shelter].units(resource)
@@ -205,8 +239,17 @@ pub fn Packing.move_one(edit self, move: Move) {
 
 // Whether there would be room if all the shelters were one. If not, no search can find any.
 pub fn Packing.has_room_in_total(self, people: Counts, terms: Terms) -> Bool {
+  claim if terms.may_spill and @overfills_none() and @has_room(people) { result }
+
   var total = Counts {}
-  for room in @room { total = total.plus(room) }
+  for at, room in @room {
+    invariant if @overfills_none() {
+      not total.is_short() and every done in @room[..at] { total.covers(done) }
+    }
+
+    total = total.plus(room)
+  }
+
   terms.fits(people, total)
 }
 
@@ -214,6 +257,8 @@ pub fn Packing.nearest_with_room(self, party: Int, terms: Terms) -> Int? {
   claim if result is some(nearest) {
     0 <= nearest < @room.size and @room[nearest].covers(@people(party))
   }
+
+  claim if terms.may_spill and @has_room(@people(party)) { result is not none }
 
   people = @people(party)
   var best: Int? = none

@@ -26,20 +26,25 @@ pub spec fn Opening.fits(self, rooms: [Counts], newcomer: Counts) -> Bool {
   }
 }
 
+pub spec fn are_allowed(moves: [Move], terms: Terms) -> Bool {
+  every move in moves { terms.frees(move.people) }
+}
+
 pub fn Opening.apply(self, edit packing: Packing, newcomer: Int) {
   require 0 <= newcomer < packing.problem.parties.size
   proved require @fits(packing.room, packing.people(newcomer))
-  claim packing.problem == old packing.problem, packing.overfills_none()
-
-  // The newcomer gets a place, and nobody else gains or loses one.
-  claim every party, place in packing.shelter_of {
-    (place is none) == (party != newcomer and (old packing.shelter_of)[party] is none)
+  claim packing.shelter_of[newcomer] == @shelter
+  claim every terms: Terms {
+    if are_allowed(@moves, terms) { packing.follows(old packing, [newcomer], terms) }
   }
 
   for done, move in @moves {
     invariant packing.problem == old packing.problem
     invariant every party, place in packing.shelter_of {
-      (place is none) == ((old packing.shelter_of)[party] is none)
+      place == (old packing.shelter_of)[party]
+        or (place is not none
+          and (old packing.shelter_of)[party] is not none
+          and any made in @moves { made.people == packing.problem.parties[party].people })
     }
 
     invariant every shelter, room in packing.room {
@@ -86,8 +91,10 @@ pub fn find_quickly(packing: Packing, party: Int, terms: Terms) -> Verdict {
 
 fn find_within(packing: Packing, party: Int, terms: Terms, allowed: [Effort]) -> Verdict {
   claim if packing.overfills_none() and result is :found(opening) {
-    opening.fits(packing.room, packing.people(party))
+    opening.fits(packing.room, packing.people(party)) and are_allowed(opening.moves, terms)
   }
+
+  claim if terms.may_spill and packing.has_room(packing.people(party)) { result is :found(_) }
 
   if packing.nearest_with_room(party, terms) is some(shelter) {
     return :found(Opening { shelter, moves: [] })
@@ -132,6 +139,10 @@ type Search {
   steps_left: Int = 0,
   was_cut_short: Bool = false,
 }
+  claim are_allowed(@moves, @terms)
+  claim every groups in @movable {
+    every group in groups { @terms.frees(group.people) }
+  }
 
 fn Search.new(packing: Packing, terms: Terms) -> Search {
   var firm_room = packing.problem.capacities, movable = List<List<Group>>()
@@ -220,6 +231,7 @@ fn Search.relieve(edit self, start: Int, effort: Effort) -> Bool {
 }
 
 fn Search.send_away(edit self, people: Counts, from: Int, start: Int, effort: Effort) -> Bool {
+  proved require @terms.frees(people)
   proved require from == start or any move in @moves { move.to == from }
   claim result or (@room == old @room and @moves == old @moves)
   claim if result and only_arrivals_overfill(old @room, old @moves, start) {

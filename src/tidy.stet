@@ -7,18 +7,21 @@ import ./packing { Packing, Terms }
 // freeing special beds comes before short trips. Returns whether anyone moved.
 pub fn improve(edit packing: Packing, queue: [Int], terms: Terms) -> Bool {
   proved require packing.overfills_none()
-  claim packing.follows(old packing, [])
+  claim packing.follows(old packing, [], terms)
+  claim result or identical(packing, old packing)
 
   is_scarce = packing.has_unplaced_needs()
   var has_moved = false
 
   // This ends because each move lowers the total waste, or keeps it and shortens a trip.
   loop {
-    invariant packing.follows(old packing, [])
+    invariant packing.follows(old packing, [], terms)
+    invariant has_moved or identical(packing, old packing)
 
     var is_stable = true
     for party in queue {
-      invariant packing.follows(old packing, [])
+      invariant packing.follows(old packing, [], terms)
+      invariant has_moved or not is_stable or identical(packing, old packing)
 
       shelter = better_shelter(packing, party, terms, is_scarce) else continue
       packing.remove(party)
@@ -35,6 +38,7 @@ fn better_shelter(packing: Packing, party: Int, terms: Terms, is_scarce: Bool) -
   claim if result is some(better) {
     0 <= better < packing.room.size
       and packing.shelter_of[party] != better
+      and terms.frees(packing.people(party))
       and packing.room[better].covers(packing.people(party))
   }
 
