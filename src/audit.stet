@@ -1,12 +1,17 @@
 // Checks a finished plan against the rules in NOTES.md. It works from the region and the plan
 // alone, and calls nothing of the search's, so that a slip there can't hide itself here.
 
+part proofs/audit
+
 import graph
-import ./beds { Bedding, Counts }
-import ./plan { Plan, Refusal, Stay }
-import ./region { Household, Region, Scenario }
+import ./beds { Bedding, Counts, Resource }
+import ./plan { Outcome, Plan, Refusal, Stay }
+import ./region { Household, Region, Road, Scenario }
+import ./routes { Route }
+import ./rules
 
 pub type Fault =
+  | wrong_households
   | wrong_beds
   | wrong_route
   | wrong_capacity
@@ -16,9 +21,40 @@ pub type Fault =
   | needless_loan
 
 pub fn check(region: Region, scenario: Scenario, plan: Plan) {
+  claim if succeeds { rules.are_kept(region, scenario, plan) }
+
+  check_stays(region, scenario, plan)
+  ledger = Ledger(region, plan)
+  if ledger.left != plan.left or not plan.left.all(counts => counts.is_real()) {
+    fail Fault.wrong_capacity
+  }
+
   reachable = Reachable(region, scenario)
-  var room = region.shelters.map(shelter => shelter.capacity), left = copy room
-  var lent = region.shelters.map(_ => Counts {})
+  check_room(region, scenario, plan, reachable, ledger.room)
+  check_special_beds(region, scenario, plan, reachable, ledger.room_for_needs)
+
+  // The reasons come last, since a household that should have a place can't have a true one.
+  for number, household in region.households {
+    if not is_explained(
+      region,
+      scenario,
+      plan,
+      household,
+      plan.outcomes[number],
+      reachable,
+      ledger.lent,
+    ) {
+      fail Fault.wrong_reason
+    }
+  }
+}
+
+fn check_stays(region: Region, scenario: Scenario, plan: Plan) {
+  claim if succeeds {
+    rules.everyone_has_a_bed(region, plan) and rules.routes_are_open(region, scenario, plan)
+  }
+
+  if plan.outcomes.size != region.households.size { fail Fault.wrong_households }
   for number, household in region.households {
     :placed(stay) = plan.outcomes[number] else continue
     if not stay.bedding.is_real() or stay.bedding.people() != household.people {
@@ -26,12 +62,69 @@ pub fn check(region: Region, scenario: Scenario, plan: Plan) {
     }
 
     if not is_open_route(region, scenario, household, stay) { fail Fault.wrong_route }
-    room[stay.shelter] = room[stay.shelter].minus(household.people)
-    left[stay.shelter] = left[stay.shelter].minus(stay.bedding.beds())
-    lent[stay.shelter] = lent[stay.shelter].plus(loans(stay.bedding))
+  }
+}
+
+// What the plan's stays add up to, for each shelter.
+type Ledger {
+  left: List<Counts>,            // Its empty beds.
+  room: List<Counts>,            // Its beds minus its people.
+  room_for_needs: List<Counts>,  // The same, if the households without needs left.
+  lent: List<Counts>,            // The sum of its guests' `loans`.
+}
+
+spec fn Ledger.adds_up(self, region: Region, outcomes: [Outcome]) -> Bool {
+  rules.is_capacity_minus(@left, :occupied, region, outcomes)
+    and rules.is_capacity_minus(@room, :needed, region, outcomes)
+    and rules.is_capacity_minus(@room_for_needs, :needed_with_needs, region, outcomes)
+    and are_loans(@lent, outcomes)
+}
+
+spec fn are_loans(lent: [Counts], outcomes: [Outcome]) -> Bool {
+  every at, counts in lent {
+    every resource: Resource {
+      counts.units(resource) == rules.total(outcomes, at, :lent, resource)
+    }
+  }
+}
+
+fn Ledger.new(region: Region, plan: Plan) -> Ledger {
+  claim result.adds_up(region, plan.outcomes)
+
+  empty = region.shelters.map(shelter => shelter.capacity)
+  var ledger = Ledger {
+    left: empty,
+    room: empty,
+    room_for_needs: empty,
+    lent: empty.map(_ => Counts {}),
   }
 
-  if left != plan.left or not left.all(counts => counts.is_real()) { fail Fault.wrong_capacity }
+  for done, outcome in plan.outcomes {
+    invariant ledger.adds_up(region, plan.outcomes[..done])
+
+    :placed(Stay { shelter, bedding, .. }) = outcome else continue
+    people = bedding.people()
+    ledger.left[shelter] = ledger.left[shelter].minus(bedding.beds())
+    ledger.room[shelter] = ledger.room[shelter].minus(people)
+    ledger.lent[shelter] = ledger.lent[shelter].plus(loans(bedding))
+    if people.has_needs() {
+      ledger.room_for_needs[shelter] = ledger.room_for_needs[shelter].minus(people)
+    }
+  }
+
+  ledger
+}
+
+fn check_room(
+  region: Region,
+  scenario: Scenario,
+  plan: Plan,
+  reachable: Reachable,
+  room: [Counts],
+) {
+  proved require reachable.misses_none(region, scenario)
+  proved require rules.is_capacity_minus(room, :needed, region, plan.outcomes)
+  claim if succeeds { rules.no_room_is_overlooked(region, scenario, plan) }
 
   for number, household in region.households {
     if plan.outcomes[number] is not :turned_away(_) { continue }
@@ -39,33 +132,63 @@ pub fn check(region: Region, scenario: Scenario, plan: Plan) {
       fail Fault.room_overlooked
     }
   }
+}
 
-  check_special_beds(region, plan, reachable)
+fn is_explained(
+  region: Region,
+  scenario: Scenario,
+  plan: Plan,
+  household: Household,
+  outcome: Outcome,
+  reachable: Reachable,
+  lent: [Counts],
+) -> Bool {
+  proved require reachable.misses_none(region, scenario), are_loans(lent, plan.outcomes)
+  claim if result {
+    rules.is_explained(region, scenario, plan, household, outcome)
+  }
 
-  // The reasons come last, since a household that should have a place can't have a true one.
-  for number, household in region.households {
-    shelters = reachable.from(household.place)
-    match plan.outcomes[number] {
-      :placed(_) => {}
-      :cut_off => if not shelters.is_empty() { fail Fault.wrong_reason }
-      :turned_away(refusals) => {
-        if shelters.is_empty()
-            or refusals.map(refusal => refusal.shelter) != shelters
-            or not refusals.all(refusal => is_true(refusal, household.people, region, plan, lent)) {
-          fail Fault.wrong_reason
-        }
-      }
-    }
+  shelters = reachable.from(household.place)
+  match outcome {
+    :placed(_) => true
+    :cut_off => shelters.is_empty()
+    :turned_away(refusals) => not shelters.is_empty()
+      and refusals.map(refusal => refusal.shelter) == shelters
+      and refusals.all(refusal => is_true(refusal, household.people, region, plan, lent))
   }
 }
 
 // Places that are joined by open roads have the same label.
 type Reachable { labels: List<Size>, shelters_by_label: List<List<Int>> }
 
+spec fn Reachable.misses_none(self, region: Region, scenario: Scenario) -> Bool {
+  every place, label in @labels {
+    every at in 0..region.shelters.size {
+      if rules.can_reach(region, scenario, place, at) {
+        label < @shelters_by_label.size and @shelters_by_label[label].has(at)
+      }
+    }
+  }
+}
+
 fn Reachable.new(region: Region, scenario: Scenario) -> Reachable {
+  claim result.misses_none(region, scenario)
+
   var joined = graph.UnionFind.new()
   for number, road in region.roads {
+    invariant has_joined(joined, region.roads[..number], scenario)
+
     if not scenario.closed_roads.has(number) { _ = joined.union(road.from, road.to) }
+  }
+
+  prove every place in 0..region.places.size {
+    every at, shelter in region.shelters {
+      if rules.can_reach(region, scenario, place, at) {
+        joined.smallest_in_set(place) == joined.smallest_in_set(shelter.place)
+      }
+    }
+  } by {
+    reach_stays_in_one_set(joined, region, scenario, place, at)
   }
 
   labels = joined.labels(region.places.size)
@@ -77,6 +200,18 @@ fn Reachable.new(region: Region, scenario: Scenario) -> Reachable {
 fn Reachable.from(self, place: Int) -> [Int] { @shelters_by_label[@labels[place]] }
 
 fn is_open_route(region: Region, scenario: Scenario, household: Household, stay: Stay) -> Bool {
+  claim if result {
+    0 <= stay.shelter < region.shelters.size
+      and rules.leads(
+        region,
+        scenario,
+        stay.route,
+        household.place,
+        region.shelters[stay.shelter].place,
+      )
+      and stay.route.meters == rules.length(region, stay.route.roads)
+  }
+
   route = stay.route
   if route.places.size != route.roads.size + 1 { return false }
   for step, number in route.roads {
@@ -104,6 +239,10 @@ fn loans(bedding: Bedding) -> Counts {
 }
 
 fn is_true(refusal: Refusal, people: Counts, region: Region, plan: Plan, lent: [Counts]) -> Bool {
+  claim if result and are_loans(lent, plan.outcomes) {
+    rules.is_true(refusal, people, region, plan)
+  }
+
   not refusal.lacks.is_empty() and refusal.lacks.all(lack => {
     lack.needed == people.amount(lack.resource)
       and lack.left == plan.left[refusal.shelter].amount(lack.resource)
@@ -113,22 +252,59 @@ fn is_true(refusal: Refusal, people: Counts, region: Region, plan: Plan, lent: [
 }
 
 // Rule 4. Households with no needs have to give way, so here they don't count as taking up room.
-fn check_special_beds(region: Region, plan: Plan, reachable: Reachable) {
-  var room = region.shelters.map(shelter => shelter.capacity)
-  var guests = region.shelters.map(_ => Set<Counts>())
-  var waiting = Set<(Int, Counts)>(), labels_with_waiting = Set<Int>()
+fn check_special_beds(
+  region: Region,
+  scenario: Scenario,
+  plan: Plan,
+  reachable: Reachable,
+  room: [Counts],
+) {
+  proved require reachable.misses_none(region, scenario)
+  proved require rules.is_capacity_minus(room, :needed_with_needs, region, plan.outcomes)
+  claim if succeeds { rules.no_special_bed_is_withheld(region, scenario, plan) }
+
+  waiting = find_waiting(region, plan, reachable)
+  movable = find_movable(region, plan, reachable, room)
+  for (label, people) in waiting {
+    if reachable.shelters_by_label[label].any(
+      at => has_right_to_a_place(people, room[at], movable[at])
+    ) {
+      fail Fault.special_bed_withheld
+    }
+  }
+
+  check_loans(region, plan, reachable, Set.of(waiting.map(((label, _)) => label)))
+}
+
+// The label and the people of each household with needs that's turned away.
+fn find_waiting(region: Region, plan: Plan, reachable: Reachable) -> Set<(Int, Counts)> {
+  claim every number, household in region.households {
+    if household.people.units(:special) > 0 and plan.outcomes.get(number) is some(:turned_away(_)) {
+      reachable.labels.get(household.place) is some(label) and result.has((label, household.people))
+    }
+  }
+
+  var waiting = Set<(Int, Counts)>()
   for number, household in region.households {
-    if not household.people.has_needs() { continue }
-    match plan.outcomes[number] {
-      :placed(stay) => {
-        room[stay.shelter] = room[stay.shelter].minus(household.people)
-        guests[stay.shelter].add(household.people)
-      }
-      :turned_away(_) => {
-        waiting.add((reachable.labels[household.place], household.people))
-        labels_with_waiting.add(reachable.labels[household.place])
-      }
-      :cut_off => {}
+    if household.people.has_needs() and plan.outcomes[number] is :turned_away(_) {
+      waiting.add((reachable.labels[household.place], household.people))
+    }
+  }
+
+  waiting
+}
+
+// Each shelter's households with needs that another shelter has room for.
+fn find_movable(
+  region: Region,
+  plan: Plan,
+  reachable: Reachable,
+  room: [Counts],
+) -> List<Set<Counts>> {
+  var guests = region.shelters.map(_ => Set<Counts>())
+  for number, household in region.households {
+    if household.people.has_needs() and plan.outcomes[number] is :placed(stay) {
+      guests[stay.shelter].add(household.people)
     }
   }
 
@@ -137,12 +313,10 @@ fn check_special_beds(region: Region, plan: Plan, reachable: Reachable) {
     guests[number].retain(guest => others.any(other => room[other].can_hold(guest)))
   }
 
-  for (label, people) in waiting {
-    for at in reachable.shelters_by_label[label] {
-      if has_right_to_a_place(people, room[at], guests[at]) { fail Fault.special_bed_withheld }
-    }
-  }
+  guests
+}
 
+fn check_loans(region: Region, plan: Plan, reachable: Reachable, labels_with_waiting: Set<Int>) {
   for number, household in region.households {
     :placed(stay) = plan.outcomes[number] else continue
     if stay.bedding.exact == household.people { continue }

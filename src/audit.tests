@@ -28,6 +28,11 @@ test "a sound plan passes" {
   check_spoiled((edit _made) => {})
 }
 
+test "a household that's left out, or one too many, is caught" {
+  expect check_spoiled((edit made) => { _ = made.outcomes.pop() }) fails :wrong_households
+  expect check_spoiled((edit made) => made.outcomes.push(:cut_off)) fails :wrong_households
+}
+
 test "a person with no bed, or the wrong one, is caught" {
   expect check_spoiled_stay((edit stay) => { stay.bedding.powered_in_both = 0 }) fails :wrong_beds
   expect check_spoiled_stay((edit stay) => {

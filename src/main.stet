@@ -10,6 +10,18 @@ import ./input
 import ./plan
 import ./region { Region }
 import ./report
+import ./rules
+
+// A plan is only printed or counted once the audit has passed it, and so it keeps the rules.
+claim before report.write_plan(_, _, printed, _) { audit.check(plan: printed) returned _ }
+
+claim before report.write_plan(area, scenario, printed, _) {
+  rules.are_kept(area, scenario, printed)
+}
+
+claim before report.Summary.add(_, area, scenario, counted) {
+  rules.are_kept(area, scenario, counted)
+}
 
 // Assigns whole households to the shelters that they can reach, in each road-closure scenario.
 data Options {
@@ -42,8 +54,6 @@ fn read_region(options: Options) -> Region {
 }
 
 fn print_plans(region: Region) {
-  claim before report.write_plan(_, _, printed, _) { audit.check(plan: printed) returned _ }
-
   io.with_stdout(add => {
     var summary = report.Summary()
     for scenario in region.scenarios {
