@@ -1,6 +1,7 @@
 // Shares out one shelter's beds among the households that were sent there.
 
-import ./beds { Bedding, Counts }
+import ./beds { Bedding, Counts, Resource }
+import ./rules
 
 // `beddings` has an item for each household.
 pub data Occupancy { beddings: List<Bedding>, left: Counts }
@@ -30,9 +31,17 @@ spec fn adds_up(taken: [Bedding], left: Counts, capacity: Counts) -> Bool {
 // Earlier households get the beds that are just what they need, and later ones get any that are
 // lent.
 pub fn share_out(guests: [Counts], capacity: Counts) -> Occupancy {
+  proved require every resource: Resource {
+    guests.sum(people => people.units(resource)) <= capacity.units(resource)
+  }
+
   claim result.beddings.size == guests.size
   claim every i, bedding in result.beddings { bedding.is_real() and bedding.people() == guests[i] }
   claim result.left.is_real() and adds_up(result.beddings, result.left, capacity)
+  claim every resource: Resource {
+    result.left.units(resource) + rules.occupied(result.beddings, resource)
+      == capacity.units(resource)
+  }
 
   var everyone = Counts {}
   for people in guests { everyone = everyone.plus(people) }
@@ -43,6 +52,9 @@ pub fn share_out(guests: [Counts], capacity: Counts) -> Occupancy {
   var beddings = List<Bedding>(), left = capacity
   for people in guests {
     invariant pool.is_real() and beds.has_beds_for(left, pool)
+    invariant every resource: Resource {
+      left.units(resource) + rules.occupied(beddings, resource) == capacity.units(resource)
+    }
 
     bedding = draw(edit pool, people)
     left = left.minus(bedding.beds())

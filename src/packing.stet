@@ -23,7 +23,7 @@ pub spec fn Problem.load(self, shelter_of: [Int?], shelter: Int, resource: Resou
   range_list(0, @parties.size).sum(party => @share(shelter_of, party, shelter, resource))
 }
 
-spec fn Problem.share(
+pub spec fn Problem.share(
   self,
   shelter_of: [Int?],
   party: Int,

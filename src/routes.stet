@@ -10,11 +10,32 @@ pub data Route { places: List<Int>, roads: List<Int>, meters: Int }
 // can reach each of its shelters and no others, and districts can be planned one at a time.
 pub data District { shelters: List<Int> = [], households: List<Int> = [] }
 
+pub spec fn has_no_repeats(numbers: [Int]) -> Bool {
+  every later in 0..numbers.size {
+    every earlier in 0..later { numbers[earlier] != numbers[later] }
+  }
+}
+
+// No shelter or household is listed twice, in one district or in two.
+pub spec fn are_apart(districts: [District]) -> Bool {
+  every at, district in districts {
+    has_no_repeats(district.shelters)
+      and has_no_repeats(district.households)
+      and every earlier in 0..at {
+        every shelter in district.shelters { not districts[earlier].shelters.has(shelter) }
+          and every household in district.households {
+            not districts[earlier].households.has(household)
+          }
+      }
+  }
+}
+
 pub type RoadMap {
   pub readonly districts: List<District>,  // Only those where somebody lives.
   open_roads: List<Int>,                   // The road for each edge of the graph.
   from_shelters: List<graph.ShortestPaths>,
 }
+  claim are_apart(@districts)
 
 pub fn RoadMap.new(region: Region, scenario: Scenario) -> RoadMap {
   var open_roads = List<Int>()
@@ -35,13 +56,36 @@ pub fn RoadMap.new(region: Region, scenario: Scenario) -> RoadMap {
   }
 }
 
+// Each is below `done`, and is at a place with this label.
+spec fn are_labeled(numbers: [Int], done: Int, places: [Int], labels: [u32], label: u32) -> Bool {
+  has_no_repeats(numbers) and every number in numbers {
+    0 <= number < min(done, places.size)
+      and 0 <= places[number] < labels.size
+      and labels[places[number]] == label
+  }
+}
+
 fn find_districts(region: Region, components: graph.Components) -> List<District> {
+  claim are_apart(result)
+
+  spec homes = region.households.map(household => household.place)
+  spec sites = region.shelters.map(shelter => shelter.place)
   var by_label = Map<u32, District>()
   for number, household in region.households {
+    invariant every label, district in by_label {
+      district.shelters.is_empty()
+        and are_labeled(district.households, number, homes, components.labels, label)
+    }
+
     by_label.get_or_insert(components.labels[household.place], District {}).households.push(number)
   }
 
   for number, shelter in region.shelters {
+    invariant every label, district in by_label {
+      are_labeled(district.households, homes.size, homes, components.labels, label)
+        and are_labeled(district.shelters, number, sites, components.labels, label)
+    }
+
     if edit by_label.get(components.labels[shelter.place]) is some(district) {
       district.shelters.push(number)
     }

@@ -188,6 +188,10 @@ pub spec fn total(outcomes: [Outcome], shelter: Int, measure: Measure, resource:
   })
 }
 
+pub spec fn occupied(beddings: [Bedding], resource: Resource) -> Int {
+  beddings.sum(bedding => measured(bedding, :occupied, resource))
+}
+
 pub spec fn measured(b: Bedding, measure: Measure, resource: Resource) -> Int {
   borrowers = b.standard_in_accessible + b.standard_in_powered + b.standard_in_both
   upgraded = b.accessible_in_both + b.powered_in_both
