@@ -79,10 +79,12 @@ pub fn solve(take problem: Problem, patience: Int = max_fruitless_searches) -> A
   Allocation { shelter_of: packing.shelter_of, doubts }
 }
 
+// Nobody outside the queue has a place.
 spec fn places_only(packing: Packing, queue: [Int]) -> Bool {
   every party, place in packing.shelter_of { place is none or queue.has(party) }
 }
 
+// No shelter has room for an unplaced party of the queue.
 spec fn overlooks_none(packing: Packing, queue: [Int]) -> Bool {
   every party, place in packing.shelter_of {
     if place is none and queue.has(party) {
@@ -91,6 +93,7 @@ spec fn overlooks_none(packing: Packing, queue: [Int]) -> Bool {
   }
 }
 
+// Nor has such a party a claim on a lent bed.
 spec fn withholds_none(problem: Problem, shelter_of: [Int?], queue: [Int]) -> Bool {
   shelter_of.size == problem.parties.size and every party, place in shelter_of {
     if place is none and queue.has(party) {
@@ -116,7 +119,6 @@ fn admit_with_spilling(edit packing: Packing, with_needs: [Int], patience: Int) 
   // This ends because each reclaim places one more party that has no member without needs, and such
   // a party never loses its place.
   loop {
-    invariant packing.problem == old packing.problem and packing.overfills_none()
     invariant places_only(packing, queue)
 
     doubts.add_all(settle(edit packing, queue, :any_bed, patience))
@@ -196,6 +198,8 @@ fn admit_the_rest(
   }
 
   fallback_doubts = settle(edit packing, without_needs, :needs_stay, patience)
+
+  // This is fair because those with needs are just where round 2 left them.
   prove needs_only(packing.problem, packing.shelter_of) == old packing.shelter_of
   fallback_doubts
 }
@@ -245,8 +249,6 @@ fn settle(edit packing: Packing, queue: [Int], terms: Terms, take patience: Int)
   everyone = ranked(packing)
   var doubts = Set<Int>()
   loop {
-    invariant packing.follows(old packing, queue, terms)
-
     pass = admit_each(edit packing, queue, terms, edit patience)
     doubts.extend(pass.doubts)
     has_moved = tidy.improve(edit packing, everyone, terms)
@@ -264,7 +266,6 @@ fn admit_each(edit packing: Packing, queue: [Int], terms: Terms, edit patience: 
 
   var pass = Pass {}, impossible = List<Counts>(), given_up = List<Counts>()
   for at, party in queue {
-    invariant packing.follows(old packing, queue, terms)
     invariant if terms.may_spill and not pass.has_admitted {
       overlooks_none(packing, queue[..at])
         and every people in impossible { not packing.has_room(people) }

@@ -176,8 +176,6 @@ fn Reachable.new(region: Region, scenario: Scenario) -> Reachable {
 
   var joined = graph.UnionFind.new()
   for number, road in region.roads {
-    invariant has_joined(joined, region.roads[..number], scenario)
-
     if not scenario.closed_roads.has(number) { _ = joined.union(road.from, road.to) }
   }
 

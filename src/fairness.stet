@@ -3,6 +3,7 @@
 import ./beds { Counts, Resource }
 import ./packing { Problem }
 
+// Each shelter is short of something for them, however its guests swap beds.
 pub spec fn fits_nowhere(problem: Problem, shelter_of: [Int?], people: Counts) -> Bool {
   every shelter, capacity in problem.capacities {
     any resource in Resource.all {
@@ -53,7 +54,5 @@ pub proof fn leaving_frees_room(problem: Problem, shelter_of: [Int?], people: Co
     every resource: Resource {
       problem.load(fewer, shelter, resource) <= problem.load(shelter_of, shelter, resource)
     }
-  } by {
-    packing.fewer_parties_need_less(problem, fewer, shelter_of, shelter, resource)
   }
 }

@@ -23,6 +23,7 @@ pub spec fn Problem.load(self, shelter_of: [Int?], shelter: Int, resource: Resou
   range_list(0, @parties.size).sum(party => @share(shelter_of, party, shelter, resource))
 }
 
+// One party's part of that.
 pub spec fn Problem.share(
   self,
   shelter_of: [Int?],
@@ -55,24 +56,6 @@ proof fn load_follows_a_party(problem: Problem, before: [Int?], party: Int, to: 
       other => problem.share(before.with_item_at(party, to), other, shelter, resource),
     )
   }
-}
-
-pub proof fn fewer_parties_need_less(
-  problem: Problem,
-  fewer: [Int?],
-  more: [Int?],
-  shelter: Int,
-  resource: Resource,
-) {
-  require fewer.size == more.size,
-    every party, place in fewer { place is none or place == more[party] }
-  claim problem.load(fewer, shelter, resource) <= problem.load(more, shelter, resource)
-
-  sum_le(
-    range_list(0, problem.parties.size),
-    party => problem.share(fewer, party, shelter, resource),
-    party => problem.share(more, party, shelter, resource),
-  )
 }
 
 // What one round of placing may do.

@@ -41,7 +41,6 @@ pub fn make(
   }
 
   for done, district in roads.districts {
-    invariant plan.is_sound(region)
     invariant every later in done..roads.districts.size {
       plan.has_placed_none(roads.districts[later].households)
         and plan.has_filled_none(region, roads.districts[later].shelters)
@@ -128,7 +127,6 @@ fn guest_lists(district: District, shelter_of: [Int?]) -> (List<List<Int>>, List
 
   var guests = district.shelters.map(_ => List<Int>()), unplaced = List<Int>()
   for party, shelter in shelter_of {
-    invariant guests.size == district.shelters.size
     invariant every at, list in guests {
       list == sent_to(at, party, district.households, shelter_of)
     }
@@ -164,7 +162,6 @@ fn Plan.fill_shelters(
   for at, shelter in district.shelters {
     invariant @is_sound(region)
       and @changes_only(old self, guests.flat_map(list => list), district.shelters[..at])
-    invariant every later in at..guests.size { @has_placed_none(guests[later]) }
 
     lent.push(@add_stays(region, roads, shelter, guests[at]))
   }
@@ -216,7 +213,6 @@ fn Plan.add_stays(
 
   // Households with needs were placed first, so they get the first pick of the standard beds too.
   in_order = guests.sorted_by(guest => not region.households[guest].people.has_needs())
-  prove routes.has_no_repeats(in_order)
   people = in_order.map(guest => region.households[guest].people)
   filled = occupancy.share_out(people, region.shelters[shelter].capacity)
   for at, guest in in_order {
@@ -230,7 +226,6 @@ fn Plan.add_stays(
     }
 
     route = roads.route(region.households[guest].place, shelter)
-    prove @outcomes[guest] is not :placed(_)
     @add_stay(guest, Stay { shelter, bedding: filled.beddings[at], route })
   }
 

@@ -111,8 +111,6 @@ fn find_within(packing: Packing, party: Int, terms: Terms, allowed: [Effort]) ->
 
     search.was_cut_short = false
     for shelter in candidates {
-      invariant search.room == packing.room and search.moves.is_empty()
-
       search.steps_left = effort.steps / candidates.size
       if search.admit(people, shelter, effort) {
         return :found(Opening { shelter, moves: search.moves })

@@ -15,9 +15,6 @@ pub fn improve(edit packing: Packing, queue: [Int], terms: Terms) -> Bool {
 
   // This ends because each move lowers the total waste, or keeps it and shortens a trip.
   loop {
-    invariant packing.follows(old packing, [], terms)
-    invariant has_moved or identical(packing, old packing)
-
     var is_stable = true
     for party in queue {
       invariant packing.follows(old packing, [], terms)

@@ -41,6 +41,7 @@ spec fn are_sent(
   }
 }
 
+// Each of the district's shelters has a list, and no household is listed twice.
 spec fn are_guest_lists(guests: [List<Int>], district: District) -> Bool {
   guests.size == district.shelters.size and every at, list in guests {
     routes.has_no_repeats(list) and every guest in list {
@@ -49,6 +50,7 @@ spec fn are_guest_lists(guests: [List<Int>], district: District) -> Bool {
   }
 }
 
+// Those of the first `done` households that the allocation sends to a shelter, in order.
 spec fn sent_to(shelter: Int, done: Int, households: [Int], shelter_of: [Int?]) -> [Int] {
   if not (0 < done <= min(households.size, shelter_of.size)) { return [] }
   earlier = sent_to(shelter, done - 1, households, shelter_of)
