@@ -54,6 +54,11 @@ test "a doubt lasts when a later round lends the beds" {
   expect picture(hasty.shelter_of) == "01-1" and hasty.doubts == [2]
 }
 
+test "a search that gives up in round 2 leaves a doubt" {
+  expect solve(problem("aaaa aaa", "aas as as"), patience: 0).doubts == [2]
+  expect outcome("aaaa aaa", "aas as as") == "100"
+}
+
 test "a household is in doubt if those with needs had to stay put at its turn" {
   // The pair would fit if sp moved, and the single person gets the bed that's left.
   allocation = solve(problem("abd sspd", "s sb ss pd sp ad"))
@@ -139,6 +144,23 @@ test "no arrangement at all has room for a household that's turned away" (seed: 
       expect not doubts.has(party) and not model.can_all_fit(world.shelters, rivals + [people])
     } else {
       expect doubts.has(party) or not model.can_all_fit(world.shelters, placed + [people])
+    }
+  }
+}
+
+test "when searches give up early, everyone who'd still fit is in doubt" (seed: u64) {
+  var rng = random.new(seed)
+  for _ in 0..50 {
+    world = small_world(rng.next())
+    Allocation { shelter_of, doubts } =
+      solve(village(world.shelters, world.households), patience: 0)
+    placed = world.chosen(party => shelter_of[party] is not none)
+    for party, people in world.households {
+      if shelter_of[party] is not none { continue }
+      rivals = placed.filter(
+        other => model.needs_special_bed(other) or not model.needs_special_bed(people)
+      )
+      if model.can_all_fit(world.shelters, rivals + [people]) { expect doubts.has(party) }
     }
   }
 }

@@ -1,3 +1,4 @@
+import random
 import ./audit
 import ./beds { Resource }
 import ./drawn
@@ -108,10 +109,7 @@ fn features_taken(region: Region, plan: Plan, number: Int, shelter: Int) -> Int?
   model.features_used(capacity, together) - model.features_used(capacity, others)
 }
 
-test "nobody passes a nearer shelter with room, but to free special beds that are wanted" (
-  seed: u64,
-) {
-  region = drawn.small_region(seed)
+fn check_trips(region: Region) {
   plan = make(region, region.scenarios[0])
   for number, household in region.households {
     :placed(stay) = plan.outcomes[number] else continue
@@ -131,6 +129,11 @@ test "nobody passes a nearer shelter with room, but to free special beds that ar
       if is_wanted { expect taken_here <= taken_there }
     }
   }
+}
+
+test "nobody passes a nearer shelter with room, except to free a wanted bed" (seed: u64) {
+  var rng = random.new(seed)
+  for _ in 0..100 { check_trips(drawn.small_region(rng.next())) }
 }
 
 test "a lent bed isn't named as a lack" {
