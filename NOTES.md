@@ -11,8 +11,10 @@
   would, even if the borrower's need is greater. So a ventilator user whose family would fill the
   accessible beds can be turned away for wheelchair users who need them.
 - **Is a limited search enough for rule 4?** Trying every way of moving households is out of reach
-  for more than a few. Room that takes one move is always found. If room that takes more might have
-  been missed, the plan says how many households that affects.
+  for more than a few. Room that takes one move is always found for a household with needs. If room
+  that takes more is missed, a household that ranks lower may get those beds, or borrow them. The
+  plan then says how many unplaced households had an unfinished search. It doesn't count those who
+  might have gained indirectly, had someone else's search gone on.
 
 ## Rules that always hold
 1. A household stays together, pets included, in one shelter, and each person has a bed that meets
@@ -31,6 +33,10 @@
 - Rarely, a move in round 2 leaves someone without needs in a bed that would let in a household
   whose members all have needs. It then gets in, and a borrowing household may lose its place,
   whatever its rank.
+- If round 3's moves would be unfair to a household with needs that was turned away, the round is
+  done again with no household with needs moving, even to a nearer shelter. The note counts those
+  who might have fitted otherwise.
+- The note errs toward counting a household, so some that it counts couldn't have fitted.
 - Accessible beds are lent first, then powered ones, then those that are both.
 - In a reason, "accessible beds" and "powered beds" include those that are both, and "beds" is all
   kinds. A bed that's only lent isn't named as a lack, since its borrower would swap.

@@ -47,28 +47,49 @@ dozen tightly packed households can reach. The plan then has a note, which count
 household whose search left anything untried, even if others have since taken the room.
 
 ## What's proved, checked and tested
-**Proved,** for one shelter at a time:
-- The test of whether people fit says yes exactly when there's a way to give each a suitable bed of
-  their own, and each pet a space.
-- Each household sent there gets a suitable bed for every member and a space for every pet. For each
-  kind, what's given out and what's left add up to the capacity, and what's left is never negative.
-- Each lack that's named is of something that the household needs more of than is left, given the
-  right count of what's left.
+The proofs are about runs that finish. None says that the program ends, or that it never stops with
+an error. They start from the region that was read, and end at the plan that's handed to the printer.
 
-**Checked on every plan** before it's printed, by code that's separate from the search. If a check
-fails, the program stops.
-- Beds and leftovers add up, and each route runs along open roads from home to shelter.
-- A household that's cut off can reach no shelter. One that's turned away fits no shelter that it
-  can reach, and has a true reason for each.
+**Proved of the code that makes a plan,** without relying on the audit below:
+- The test of whether people fit a shelter says yes exactly when there's a way to give each a
+  suitable bed of their own, and each pet a space.
+- The search's placing and moving leaves each household in at most one shelter, and none overfilled.
+- In the whole plan, each placed household has a suitable bed for every member and a space for every
+  pet. At each shelter, what's given out and what's left add up to the capacity of each kind, and
+  what's left is never negative.
+- A household that the search turns away fits none of the shelters that it was offered. If it has
+  needs, it wouldn't fit even if every household without needs left. If all its members have needs,
+  it wouldn't fit even if every special bed held by someone without needs were handed back. That it's
+  offered every shelter that it can reach is left to the audit.
+
+**Checked on every plan** by an audit that's separate from the search. If a check fails, the program
+stops. It's proved that a plan is only printed or counted in the summary if these hold, as
+[src/rules.stet](src/rules.stet) states them:
+- The beds and leftovers are as above, and so is the rule for turning a household away, at every
+  shelter that any open route leads to.
+- Each route runs along open roads from home to shelter, and is as long as it says.
+- A household that's cut off has no open route to any shelter. One that's turned away has a reason
+  for each shelter that it can reach.
+- Each lack in a reason has the plan's own numbers, and the household needs more than is left. A
+  special bed is only named if the lent ones wouldn't be enough either.
+
+The audit also checks these, but those checks are only tested:
+- A household that's turned away can reach each shelter that its reason lists.
 - A household with needs that's turned away wouldn't fit even if every household without needs left,
-  and then any one other moved to a shelter with room. If all its members have needs, it wouldn't
-  fit even if every special bed held by someone without needs were handed back.
+  and then any one other moved to a shelter with room.
 - While such a household is turned away, no household in reach of the same shelters holds a better
   bed than it needs if another of them has just the right beds left for it.
 
-**Only tested:** reading the files, the printed text, the ranking, that routes are the shortest, and
-that the search finds room that takes several moves. Small random regions are compared with a model
-that tries every arrangement.
+**Only tested,** on random regions as well as fixed cases:
+- That every plan passes the audit, with up to 9 tight shelters and 40 households, and with searches
+  that give up early. A script also runs a city of 20,000 households.
+- Reading the files, and the printed text and summary, which are read back and compared with the plan.
+- The three rounds and their ties, and that the search finds room that takes moves. Small districts
+  are compared with a model that tries every arrangement.
+- That the note counts everyone who might have fitted. That uses the same model, and crowded
+  districts that are made to have room for everyone.
+- That routes are the shortest, that a household gets the nearest shelter with room, and that a
+  reason names all that's lacking.
 
 A city of 100,000 households, 200 shelters and 90,000 junctions takes about 4 seconds a scenario,
 in 650 MB. The search's worst case is a crowd of households that all differ, where 2,000 of them
