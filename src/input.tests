@@ -80,3 +80,13 @@ test "any text is read or refused, without a panic" (rows: Text) {
   _ = complaint(() => read_rows(households: "A,Hill,{rows}"))
   _ = complaint(() => read_rows(scenarios: rows))
 }
+
+test "a space that only looks the same doesn't split a scenario or a place" {
+  region = read_rows(
+    roads: "Quay,Dock,Old Town,1\nLane,Old\u{a0}Town,Hill,2",
+    scenarios: "river flood,Quay\nriver\u{a0}flood,Lane",
+  )
+
+  expect region.scenarios == [Scenario { name: "river flood", closed_roads: Set.of([0, 1]) }]
+  expect region.places == ["Dock", "Old Town", "Hill"]
+}
