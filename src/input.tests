@@ -1,3 +1,6 @@
+import random
+import unicode
+
 // Reads files that have these rows below their headers.
 fn read_rows(
   roads: Str = "Quay,Dock,Hill,1.5",
@@ -89,4 +92,42 @@ test "a space that only looks the same doesn't split a scenario or a place" {
 
   expect region.scenarios == [Scenario { name: "river flood", closed_roads: Set.of([0, 1]) }]
   expect region.places == ["Dock", "Old Town", "Hill"]
+}
+
+// Types a name again, with differences that a reader can't see or wouldn't count.
+fn retyped(edit rng: random.Rng, name: Str) -> Text {
+  spaces = [" ", "  ", "\t", "\r\n", "\u{a0}", "\u{202f}", "\u{3000}"]
+  unseen = ["\u{ad}", "\u{200b}", "\u{200d}", "\u{200e}", "\u{202c}", "\u{2060}", "\u{feff}"]
+  var text = ""
+  for c in " {name} ".chars {
+    if rng.below(4) == 0 { text.add(unseen[rng.below(unseen.size)]) }
+    letter = if rng.below(2) == 0 { "{c}" } else { unicode.nfd(unicode.upper("{c}")) }
+    text.add(if c == ' ' { spaces[rng.below(spaces.size)] } else { letter })
+  }
+
+  "\"{text}\""
+}
+
+test "names that read alike are one name, in every file, and no others are" (seed: u64) {
+  var rng = random.new(seed)
+  names = ["Old Town", "OldTown", "Old Tówn", "Old Town 2"]
+  var roads = "road,from,to,km", closures = "{retyped(edit rng, "scenario")},closed_road"
+  var rows = "place,standard,accessible,powered,both,pets,shelter,household"
+  for at, name in names {
+    typed = List.filled_by(7, _ => retyped(edit rng, name))
+    roads.add("\n{typed[0]},{typed[1]},{typed[2]},1")
+    rows.add("\n{typed[3]},1,0,0,0,0,S{at},H{at}")
+    closures.add("\n{typed[4]},{typed[5]}\n{typed[6]},{retyped(edit rng, "")}")
+  }
+
+  region = read(roads, rows, rows, closures)
+  expect region.places.size == names.size and region.scenarios.size == names.size
+  for at in 0..names.size {
+    expect region.roads[at].from == at and region.roads[at].to == at
+    expect region.shelters[at].place == at and region.households[at].place == at
+    expect region.scenarios[at].closed_roads == Set.of([at])
+  }
+
+  twice = List.filled_by(2, _ => "{retyped(edit rng, names[0])},Hill,1,0,0,0,0").join("\n")
+  expect complaint(() => read_rows(households: twice)).ends_with("is listed twice")
 }
