@@ -42,8 +42,9 @@
   kinds. A bed that's only lent isn't named as a lack, since its borrower would swap.
 - A reason doesn't repeat itself: one missing powered bed isn't also given as one missing bed.
 - A shelter at a household's own place can always be reached.
-- Names match whatever their case, and spaces around a cell are dropped. A road, shelter or
-  household can't be listed twice.
+- Names match whatever their case, the kind and number of spaces between their words, and any
+  invisible characters. Spaces around a cell are dropped. A road, shelter or household can't be
+  listed twice.
 - An empty count is refused, and isn't taken for 0. So is a household with no people, or a scenarios
   file with no rows.
 - Counts go up to 4,294,967,295, and a road up to 4,000,000 km. Lengths are rounded to meters.

@@ -1,9 +1,8 @@
 // Turns the text of the planner's four files into a Region.
 
-import unicode
 import ./beds { Counts }
 import ./region { Household, Region, Road, Scenario, Shelter }
-import ./sheet { Mistake, Row }
+import ./sheet { Mistake, Name, Row }
 
 pub type File = roads | shelters | households | scenarios
 pub data BadInput { file: File, mistake: Mistake }
@@ -24,25 +23,25 @@ fn in_file<T>(file: File, parse: fn() -> T fails Mistake) -> T {
   parse() catch mistake { fail BadInput { file, mistake } }
 }
 
-// Numbers names in the order that they first appear. Case is ignored, so that "Mill" and "mill"
-// don't become two places with no road between them.
+// Numbers names in the order that they first appear. They're matched by key, so that "Mill" and
+// "mill" don't become two places with no road between them.
 type Names { numbers: Map<Text, Int> = Map(), spellings: List<Text> = [] }
 
-fn Names.find(self, name: Str) -> Int? { try @numbers.get(unicode.name_key(name)) }
+fn Names.find(self, name: Name) -> Int? { try @numbers.get(name.key) }
 
-fn Names.find_or_add(edit self, name: Str) -> Int {
+fn Names.find_or_add(edit self, name: Name) -> Int {
   if @find(name) is some(number) { return number }
-  @numbers[unicode.name_key(name)] = @spellings.size
-  @spellings.push(name)
+  @numbers[name.key] = @spellings.size
+  @spellings.push(name.text)
   @spellings.size - 1
 }
 
 // Reads a name that no earlier row has.
 fn Names.read_new(edit self, row: Row, column: Str) -> Text {
   name = row.name(column)
-  if @find(name) is not none { fail row.mistake("{column} \"{name}\" is listed twice") }
+  if @find(name) is not none { fail row.mistake("{column} \"{name.text}\" is listed twice") }
   _ = @find_or_add(name)
-  name
+  name.text
 }
 
 fn read_roads(text: Str, edit places: Names, edit names: Names) -> List<Road> {
@@ -57,7 +56,7 @@ fn read_roads(text: Str, edit places: Names, edit names: Names) -> List<Road> {
 // A place that's on no road is refused, since a typo would otherwise look like being cut off.
 fn read_place(row: Row, places: Names) -> Int {
   name = row.name("place")
-  places.find(name) else fail row.mistake("no road starts or ends at \"{name}\"")
+  places.find(name) else fail row.mistake("no road starts or ends at \"{name.text}\"")
 }
 
 fn rows_with_counts(text: Str, name_column: Str) -> List<Row> {
@@ -99,11 +98,12 @@ fn read_scenarios(text: Str, road_names: Names) -> List<Scenario> {
   for row in sheet.rows(text, ["scenario", "closed_road"]) {
     name = row.name("scenario")
     number = names.find_or_add(name)
-    if number == scenarios.size { scenarios.push(Scenario { name, closed_roads: Set() }) }
+    if number == scenarios.size {
+      scenarios.push(Scenario { name: name.text, closed_roads: Set() })
+    }
 
-    road_name = row.text("closed_road")
-    if road_name.is_empty() { continue }
-    road = road_names.find(road_name) else fail row.mistake("there's no road \"{road_name}\"")
+    road_name = row.optional_name("closed_road") else continue
+    road = road_names.find(road_name) else fail row.mistake("there's no road \"{road_name.text}\"")
     scenarios[number].closed_roads.add(road)
   }
 

@@ -6,6 +6,19 @@ import unicode
 
 pub data Mistake { line: Int, message: Text }
 
+// `text` is safe to print. Names that read alike have the same `key`, so compare only that.
+pub type Name { pub readonly text: Text, pub readonly key: Text }
+
+// Ignores case, invisible characters, and what kind of space parts the words.
+fn key_of(name: Str) -> Text {
+  var visible = ""
+  for c in name.chars {
+    if not unicode.is_default_ignorable(c) { visible.push_char(c) }
+  }
+
+  unicode.name_key(unicode.words(visible).join(" "))
+}
+
 // One row's cells, trimmed, by column name.
 pub type Row { line: Int, cells: Map<Text, Text> }
 
@@ -18,7 +31,7 @@ pub fn rows(text: Str, columns: [Str]) -> List<Row> {
 
 fn parse(text: Str, columns: [Str]) -> List<Row> {
   var reader = csv.named_reader(text, ',')
-  reader.rename_columns(name => unicode.name_key(name))
+  reader.rename_columns(name => key_of(name))
   if columns.first_where(column => not reader.names.has(column)) is some(missing) {
     message = "there's no column \"{missing}\"; the header should be {columns.join(",")}"
     fail Mistake { line: reader.line, message }
@@ -40,15 +53,21 @@ fn parse(text: Str, columns: [Str]) -> List<Row> {
 
 pub fn Row.mistake(self, take message: Text) -> Mistake { Mistake { line: @line, message } }
 
-// The cell's text, made safe to print.
-pub fn Row.text(self, column: Str) -> Text {
-  printf.replace_control_chars(@cells.get(column) else panic("only listed columns are read"))
+fn Row.cell(self, column: Str) -> Str {
+  @cells.get(column) else panic("only listed columns are read")
 }
 
-pub fn Row.name(self, column: Str) -> Text {
-  name = @text(column)
-  if name.is_empty() { fail @mistake("\"{column}\" is empty") }
-  name
+// The cell's text, made safe to print.
+fn Row.text(self, column: Str) -> Text { printf.replace_control_chars(@cell(column)) }
+
+// This is none if the cell looks empty.
+pub fn Row.optional_name(self, column: Str) -> Name? {
+  key = key_of(@cell(column))
+  if key.is_empty() { none } else { Name { text: @text(column), key } }
+}
+
+pub fn Row.name(self, column: Str) -> Name {
+  @optional_name(column) else fail @mistake("\"{column}\" is empty")
 }
 
 // An empty cell isn't taken for 0, since it may mean that nobody asked about that need.

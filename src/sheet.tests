@@ -19,7 +19,7 @@ test "a broken file is refused at its line" {
 
 test "a name can't be empty, or control the terminal" {
   expect only_row(" ").name("x") fails Mistake { line: 2, message: "\"x\" is empty" }
-  expect only_row("a\u{1b}[2J").name("x") == "a\u{fffd}[2J"
+  expect only_row("a\u{1b}[2J").name("x").text == "a\u{fffd}[2J"
 }
 
 test "a count is a whole number that isn't negative" {
