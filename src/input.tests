@@ -131,3 +131,14 @@ test "names that read alike are one name, in every file, and no others are" (see
   twice = List.filled_by(2, _ => "{retyped(edit rng, names[0])},Hill,1,0,0,0,0").join("\n")
   expect complaint(() => read_rows(households: twice)).ends_with("is listed twice")
 }
+
+fn read_closures(scenarios: Str) -> Region {
+  no_rows = "shelter,household,place,standard,accessible,powered,both,pets"
+  read("road,from,to,km\nA,x,y,1\nB,x,y,1\nC,x,y,1", no_rows, no_rows, scenarios)
+}
+
+test "a second road in the next cell isn't left open" {
+  // A spreadsheet pads the header to the width of the longest row.
+  expect complaint(() => read_closures("scenario,closed_road,\ncalm,,\nflood,A,B"))
+    == `scenarios 3: "B" has no heading; give each closed road a row of its own`
+}
