@@ -142,3 +142,29 @@ test "a second road in the next cell isn't left open" {
   expect complaint(() => read_closures("scenario,closed_road,\ncalm,,\nflood,A,B"))
     == `scenarios 3: "B" has no heading; give each closed road a row of its own`
 }
+
+test "wherever a scenario's row lists roads, they're closed or the row is refused" (seed: u64) {
+  var rng = random.new(seed)
+  roads = ["A", "B", "C"]
+
+  // Some programs export a first column of row numbers, with no heading.
+  (corner, row_number) = each(("", ""), (",", "1,"))
+  var headings = ["scenario", "closed_road"] + List.filled(rng.below(4), "")
+  rng.shuffle(edit headings[1..])
+
+  var cells: List<Text> = ["flood"], listed = Set<Int>(), has_stray = false
+  for heading in headings[1..] {
+    road = rng.below(2 * roads.size)
+    cells.push(roads.get(road) else " ")
+    if road >= roads.size { continue }
+    listed.add(road)
+    has_stray = has_stray or heading == ""
+  }
+
+  text = "{corner}{headings.join(",")}\n{row_number}{cells.join(",")}"
+  if has_stray {
+    expect complaint(() => read_closures(text)).starts_with("scenarios 2: ")
+  } else {
+    expect read_closures(text).scenarios[0].closed_roads == listed
+  }
+}
