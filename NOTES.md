@@ -45,6 +45,8 @@
 - Names match whatever their case, the kind and number of spaces between their words, and any
   invisible characters. Spaces around a cell are dropped. A road, shelter or household can't be
   listed twice.
+- In the scenarios file, a cell with no heading is refused unless it's empty or in the first column,
+  since it may be a road that was meant to be closed.
 - An empty count is refused, and isn't taken for 0. So is a household with no people, or a scenarios
   file with no rows.
 - Counts go up to 4,294,967,295, and a road up to 4,000,000 km. Lengths are rounded to meters.

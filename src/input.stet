@@ -96,6 +96,11 @@ fn read_households(text: Str, places: Names) -> List<Household> {
 fn read_scenarios(text: Str, road_names: Names) -> List<Scenario> {
   var names = Names {}, scenarios = List<Scenario>()
   for row in sheet.rows(text, ["scenario", "closed_road"]) {
+    // It may be another road, and ignoring that would send households along it.
+    if row.stray is some(cell) {
+      fail row.mistake("\"{cell}\" has no heading; give each closed road a row of its own")
+    }
+
     name = row.name("scenario")
     number = names.find_or_add(name)
     if number == scenarios.size {

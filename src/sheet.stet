@@ -20,7 +20,11 @@ fn key_of(name: Str) -> Text {
 }
 
 // One row's cells, trimmed, by column name.
-pub type Row { line: Int, cells: Map<Text, Text> }
+pub type Row {
+  line: Int,
+  cells: Map<Text, Text>,
+  pub readonly stray: Text?,  // The first cell that has text but no heading, made safe to print.
+}
 
 // Returns the rows that aren't blank. The header must have `columns`, and any others are ignored.
 pub fn rows(text: Str, columns: [Str]) -> List<Row> {
@@ -45,10 +49,21 @@ fn parse(text: Str, columns: [Str]) -> List<Row> {
       cells[column] = unicode.trim(reader.get(column) else panic("the header was checked"))
     }
 
-    found.push(Row { line: reader.line, cells })
+    found.push(Row { line: reader.line, cells, stray: find_stray(reader.names, reader.row) })
   }
 
   found
+}
+
+// The first column doesn't count, since some programs number the rows there.
+fn find_stray(headings: [Text], cells: [Text]) -> Text? {
+  for at in 1..cells.size {
+    if headings[at].is_empty() and not key_of(cells[at]).is_empty() {
+      return printf.replace_control_chars(unicode.trim(cells[at]))
+    }
+  }
+
+  none
 }
 
 pub fn Row.mistake(self, take message: Text) -> Mistake { Mistake { line: @line, message } }
