@@ -32,3 +32,7 @@ test "a length is rounded to meters" {
   expect only_row("4000000").meters("x") == 4_000_000_000
   expect only_row(each("", "-0.1", "nan", "inf", "4000001")).meters("x") fails Mistake { .. }
 }
+
+test "columns that are ignored may share a heading" {
+  expect rows("note,x,note\na,b,c", ["x"])[0].text("x") == "b"
+}
