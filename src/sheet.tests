@@ -1,3 +1,5 @@
+import random
+
 fn only_row(cell: Str) -> Row { rows("x,other\n{cell},1", ["x"])[0] }
 
 test "a spreadsheet's export is read" {
@@ -35,4 +37,16 @@ test "a length is rounded to meters" {
 
 test "columns that are ignored may share a heading" {
   expect rows("note,x,note\na,b,c", ["x"])[0].text("x") == "b"
+}
+
+test "other columns make no difference, and a needed one can't be there twice" (seed: u64) {
+  var rng = random.new(seed)
+  others = ["note", "Note", "", " ", "xy"]
+  var headings = ["x", "y"] + List.filled_by(rng.below(6), _ => others[rng.below(others.size)])
+  rng.shuffle(edit headings)
+
+  (header, cells) = (headings.join(","), headings.map(heading => "under {heading}").join(","))
+  expect rows("{header}\n{cells}", ["x", "y"]).map(row => (row.text("x"), row.text("y")))
+    == [("under x", "under y")]
+  expect rows("{header},Y\n{cells},1", ["x", "y"]) fails Mistake { line: 1, .. }
 }
