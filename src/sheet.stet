@@ -34,25 +34,37 @@ pub fn rows(text: Str, columns: [Str]) -> List<Row> {
 }
 
 fn parse(text: Str, columns: [Str]) -> List<Row> {
-  var reader = csv.named_reader(text, ',')
-  reader.rename_columns(name => key_of(name))
-  if columns.first_where(column => not reader.names.has(column)) is some(missing) {
-    message = "there's no column \"{missing}\"; the header should be {columns.join(",")}"
-    fail Mistake { line: reader.line, message }
-  }
+  // A named reader won't do, since it refuses a repeated heading even if that column is ignored.
+  var reader = csv.reader(text, ',')
+  headings = if reader.next() { reader.row.map(heading => key_of(heading)) } else { [] }
+  positions = find_columns(headings, columns, reader.line)
 
   var found = List<Row>()
   while reader.next() {
     if reader.row.all(cell => cell.is_blank()) { continue }
-    var cells = Map<Text, Text>()
-    for column in columns {
-      cells[column] = unicode.trim(reader.get(column) else panic("the header was checked"))
+    if reader.row.size != headings.size {
+      fail Mistake { line: reader.line, message: "{csv.ErrorKind.wrong_cell_count.message()}" }
     }
 
-    found.push(Row { line: reader.line, cells, stray: find_stray(reader.names, reader.row) })
+    var cells = Map<Text, Text>()
+    for at, column in columns { cells[column] = unicode.trim(reader.row[positions[at]]) }
+    found.push(Row { line: reader.line, cells, stray: find_stray(headings, reader.row) })
   }
 
   found
+}
+
+fn find_columns(headings: [Text], columns: [Str], line: Int) -> List<Int> {
+  columns.map(column => {
+    if headings.count(heading => heading == column) > 1 {
+      fail Mistake { line, message: "two columns are named \"{column}\"" }
+    }
+
+    headings.find_where(heading => heading == column) else {
+      message = "there's no column \"{column}\"; the header should be {columns.join(",")}"
+      fail Mistake { line, message }
+    }
+  })
 }
 
 // The first column doesn't count, since some programs number the rows there.

@@ -16,7 +16,12 @@ test "a broken file is refused at its line" {
   expect rows("", ["a"]) fails Mistake { line: 1, .. }
   expect rows("a,A\n", ["a"]) fails Mistake { line: 1, .. }
   expect rows("a,b\n1,2\n3\n", ["a"]) fails Mistake { line: 3, .. }
+  expect rows("a,b\n1,2,3\n", ["a"]) fails Mistake { line: 2, .. }
   expect rows("a\n\"x\n", ["a"]) fails Mistake { line: 2, message: "a quote isn't closed" }
+}
+
+test "a blank line is skipped, whatever its width" {
+  expect rows("a,b\n  \n,,\n1,2", ["a"]).map(row => row.line) == [4]
 }
 
 test "a name can't be empty, or control the terminal" {
