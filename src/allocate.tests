@@ -33,6 +33,12 @@ test "a placed household moves so that another can be placed" {
   expect outcome("ssss sss", "sss ss ss") == "100"
 }
 
+test "accessible beds aren't lent while several moves would let in someone who needs one" {
+  shelters = "ssssssssssssssaabbd sssapb sssssaaabbd sssssssssssssaaapbbddd sssssapbbdd"
+  with_needs = "ssssaa sssb sp ssa sssa ssad b ssspb spb sssssab ssa sssap sssppdd ssb ssssssa"
+  expect not outcome(shelters, "{with_needs} ss ssssssd")[..15].contains("-")
+}
+
 test "a search that gives up leaves a doubt, and one that finishes doesn't" {
   // Each shelter has an odd bed that no pair can use, but only trying everything would show that.
   crowded = solve(problem("aaaaa ".repeat(20), "aa ".repeat(42)))
