@@ -213,3 +213,29 @@ test "where there's room for everyone, each household is placed or in doubt" (se
     }
   }
 }
+
+// Families in which one or two have needs. The shelters are made to hold them, with two beds over.
+fn town_with_room(seed: u64) -> World {
+  var rng = random.new(seed)
+  needs = ["a", "a", "a", "a", "p", "p", "b", "aa", "ap"]
+  households = List.filled_by(rng.between(20, 60), _ => Counts {
+    ..counts(needs[rng.below(needs.size)]),
+    standard: rng.below(7),
+    pets: Int(rng.below(4) == 0),
+  })
+
+  var shelters = List.filled(rng.between(4, 10), Counts {})
+  for people in households + [counts("s"), counts("a")] {
+    edit shelter = shelters[rng.below(shelters.size)]
+    shelter = shelter.plus(people)
+  }
+
+  World { shelters, households }
+}
+
+// No search of bounded length can promise this of every town, so the seeds are fixed.
+test "in towns that have room for everyone with needs, none of them is turned away" {
+  set_time_limit(120s)
+  seeds = List.filled_by(100, seed => u64(seed))
+  expect seeds.filter(seed => town_with_room(seed).solve().shelter_of.has(none)) == []
+}
