@@ -11,6 +11,7 @@ import ./fairness { fits_nowhere, has_no_claim, is_with_needs, needs_only }
 import ./packing { Packing, Problem, Terms }
 import ./reshuffle
 import ./tidy
+import ./trade
 
 pub data Allocation {
   shelter_of: List<Int?>,  // For each party.
@@ -283,7 +284,7 @@ fn admit_each(edit packing: Packing, queue: [Int], terms: Terms, edit patience: 
     }
 
     verdict = if patience > 0 {
-      reshuffle.find(packing, party, terms)
+      search(packing, party, terms)
     } else {
       reshuffle.find_quickly(packing, party, terms)
     }
@@ -304,6 +305,18 @@ fn admit_each(edit packing: Packing, queue: [Int], terms: Terms, edit patience: 
   }
 
   pass
+}
+
+// Rule 4 is at stake for a party with needs, so it gets a second kind of search.
+fn search(packing: Packing, party: Int, terms: Terms) -> reshuffle.Verdict {
+  verdict = reshuffle.find(packing, party, terms)
+  if verdict is :gave_up
+      and packing.people(party).has_needs()
+      and trade.find(packing, party, terms) is some(opening) {
+    return :found(opening)
+  }
+
+  verdict
 }
 
 fn exceeds_any(people: Counts, others: [Counts]) -> Bool {

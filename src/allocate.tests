@@ -46,12 +46,18 @@ test "a search that gives up leaves a doubt, and one that finishes doesn't" {
   expect solve(problem("aaaaa ".repeat(3), "aa ".repeat(8))).doubts == []
 }
 
-test "a doubt lasts when a household that ranks lower takes the room" {
-  // All but the last household fit exactly, but the search can't find room for the 17th.
+test "a household that ranks lower doesn't take room that many moves would make" {
+  // All but the last household fit exactly, and only trades find room for the 17th.
   shelters = "ssssssaabdd sssaapbdd sssaap sssssssaaabbbdd ssssaapd sssssaapbdd"
   households = "b a sa ssb ssb bd ssapdd ssad sab sssp ssaa sap ssa ssbd sp ssaad sssad ssadd sssa"
   allocation = solve(problem(shelters, households))
-  expect picture(allocation.shelter_of) == "5443015134210323-05" and allocation.doubts == [16]
+  expect allocation.shelter_of.find_where(at => at is none) == 18 and allocation.doubts == []
+}
+
+test "a doubt lasts when a household that ranks lower takes the room" {
+  // A swap would have let the third household in.
+  hasty = solve(problem("aaaaaa aaaaa", "aaaaa aaa aaa aa"), patience: 0)
+  expect picture(hasty.shelter_of) == "01-1" and hasty.doubts == [2]
 }
 
 test "a doubt lasts when a later round lends the beds" {

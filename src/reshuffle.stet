@@ -26,6 +26,27 @@ pub spec fn Opening.fits(self, rooms: [Counts], newcomer: Counts) -> Bool {
   }
 }
 
+// `fits` for a search that isn't proved.
+pub fn Opening.is_safe(self, rooms: [Counts], newcomer: Counts) -> Bool {
+  claim if result { @fits(rooms, newcomer) }
+
+  var after = copy rooms
+  for done, move in @moves {
+    invariant after.size == rooms.size and every shelter, room in after {
+      every resource: Resource {
+        room.units(resource) + inflow(@moves[..done], shelter, resource)
+          == rooms[shelter].units(resource)
+      }
+    }
+
+    after[move.from] = after[move.from].plus(move.people)
+    after[move.to] = after[move.to].minus(move.people)
+  }
+
+  after[@shelter] = after[@shelter].minus(newcomer)
+  after.all(room => room.shortage() is none)
+}
+
 pub spec fn are_allowed(moves: [Move], terms: Terms) -> Bool {
   every move in moves { terms.frees(move.people) }
 }
