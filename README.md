@@ -42,9 +42,11 @@ Households are admitted in three rounds:
 3. Households with no special needs, largest first. They may borrow the special beds that are left.
 
 Ties go by the order of the file. A household gets the nearest shelter with room. If there's none,
-placed households are moved between shelters to make some. That search has a limit, which a few
-dozen tightly packed households can reach. The plan then has a note, which counts each unplaced
-household whose search left anything untried, even if others have since taken the room.
+placed households are moved between shelters to make some. That search has a limit, which 15 tightly
+packed households can reach. For a household with needs, moves and swaps are then tried at random,
+which usually finds any room that's there. The same files always give the same plan. If that fails
+too, the plan has a note, which counts each unplaced household whose search left anything untried,
+even if others have since taken the room.
 
 ## What's proved, checked and tested
 The proofs are about runs that finish. None says that the program ends, or that it never stops with
@@ -54,6 +56,7 @@ an error. They start from the region that was read, and end at the plan that's h
 - The test of whether people fit a shelter says yes exactly when there's a way to give each a
   suitable bed of their own, and each pet a space.
 - The search's placing and moving leaves each household in at most one shelter, and none overfilled.
+  For the moves that are found at random, that's checked on every call.
 - In the whole plan, each placed household has a suitable bed for every member and a space for every
   pet. At each shelter, what's given out and what's left add up to the capacity of each kind, and
   what's left is never negative.
@@ -86,11 +89,13 @@ The audit also checks these, but those checks are only tested:
 - Reading the files, and the printed text and summary, which are read back and compared with the plan.
 - The three rounds and their ties, and that the search finds room that takes moves. Small districts
   are compared with a model that tries every arrangement.
+- That the random moves find room for everyone with needs, in 100 fixed towns that have it. They can
+  miss it in others.
 - That the note counts everyone who might have fitted. That uses the same model, and crowded
   districts that are made to have room for everyone.
 - That routes are the shortest, that a household gets the nearest shelter with room, and that a
   reason names all that's lacking.
 
-A city of 100,000 households, 200 shelters and 90,000 junctions takes about 4 seconds a scenario,
-in 650 MB. The search's worst case is a crowd of households that all differ, where 2,000 of them
-and 200 shelters take about 20 seconds.
+A city of 100,000 households, 200 shelters and 90,000 junctions takes about 5 seconds a scenario,
+in 650 MB. Memory grows with shelters times junctions. The search's worst case is a crowd of
+households that all differ, where 2,000 of them and 200 shelters take about 45 seconds.
