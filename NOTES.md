@@ -1,34 +1,5 @@
 # Notes
 
-## Open questions
-- **May a special bed be lent while someone who needs one is unplaced for another reason?** Say a
-  wheelchair user has a dog and no shelter takes pets. Keeping the accessible bed empty wouldn't
-  help them, and would leave one more person outside. So it's lent. Rule 4 is read as "lending a
-  bed is never why someone who needs it is turned away". A borrower is then moved if standard beds are
-  free elsewhere, but not if that takes a swap. The alternative is to keep such beds empty.
-- **What if every candidate for a special bed would borrow another?** Say a shelter has two
-  accessible beds and no others, and two wheelchair users each have a partner. One couple gets both
-  beds, since otherwise nobody would. But a household that needn't borrow goes before one that
-  would, even if the borrower's need is greater. So a ventilator user whose family would fill the
-  accessible beds can be turned away for wheelchair users who need them.
-- **Is a limited search enough for rule 4?** Trying every way of moving households is out of reach
-  for more than a few. Room that takes one move is always found for a household with needs. If room
-  that takes more is missed, a household that ranks lower may get those beds, or borrow them. That
-  happened in 10 of 1,500 generated towns of 200 households, while 413 had a note that it might
-  have. The note gives a count and no names, and leaves out those who might have gained indirectly.
-  The alternatives are a longer search, or lending no special bed while there's such a doubt.
-- **How far may others be sent to fit in one more household with needs?** There's no limit. In
-  generated towns it made no difference, but in crowded regions of 20,000 households and 300
-  shelters, fitting in about 11 more took the average trip from 22 to 32 km.
-- **May a household lose the place that it got in round 1?** Say a ventilator user and a partner
-  are moved to make room for a wheelchair user, and the partner then borrows an accessible bed that
-  a second wheelchair user needs. The loan is called in, so the couple may be turned away though
-  they rank highest. The alternative is never to move such a household to where it would borrow,
-  which here turns away both wheelchair users.
-- **Should places and scenarios be declared?** A misspelled place in the roads file is taken for a
-  new one, which can make households look cut off. A misspelled scenario becomes a second one with
-  some of the closures. Catching those would take a list of the right names.
-
 ## Rules that always hold
 1. A household stays together, pets included, in one shelter, and each person has a bed that meets
    their needs.
@@ -40,6 +11,18 @@
 6. Every unplaced household gets a reason, and the reason is true of the final plan.
 
 ## Other rules that a user would notice
+- A special bed may be lent while someone who needs one is unplaced for another reason, such as a
+  pet that no shelter takes. Rule 4 means that lending a bed is never why someone who needs it is
+  turned away. The borrower is then moved if standard beds are free elsewhere, but not if that takes
+  a swap.
+- A household that needn't borrow goes before one that would, even if the borrower's need is
+  greater. Round 2's ties go by need, as in round 1, and then by the file.
+- A limited search is enough for rule 4, since the note names those whose search gave up. Room that
+  takes one move is always found for a household with needs. If room that takes more is missed, a
+  household that ranks lower may get those beds, or borrow them.
+- Housing one more household with needs is worth longer trips for others, however long.
+- Calling in a loan may cost a household its place, even one that it got in round 1.
+- Places and scenarios aren't declared, so a misspelled one is taken for a new one.
 - While someone with needs is turned away, households that can reach the same shelters are sent
   farther if that frees special beds. Otherwise the shorter trip wins.
 - Households with no needs never change which households with needs are placed, only where they go.

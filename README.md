@@ -32,6 +32,11 @@ Each is UTF-8 CSV with a header. Columns may be in any order, and others are ign
 Count each bed and each person in just one column. `both` means accessible and powered. Every place
 has to be on a road, so list one that has no roads as a road from itself to itself.
 
+**Check how places and scenarios are spelled,** since a misspelling isn't always refused. In the
+roads file it makes a new place, so the road doesn't join the one that you meant, and households may
+be sent the long way or look cut off. In the scenarios file it makes a second scenario, and each of
+the two leaves the other's roads open. Look for a name in the summary that you didn't expect.
+
 ## Who gets a place
 Households are admitted in three rounds:
 1. Households with special needs, as long as their other members fit in standard beds. Those with
