@@ -9,6 +9,9 @@
    away.
 5. Nobody is turned away from a shelter that they can reach and that has room for them.
 6. Every unplaced household gets a reason, and the reason is true of the final plan.
+7. No two placed households that are alike, in all five counts, could shorten the sum of their trips
+   by swapping shelters.
+8. A swap changes neither who has a place nor what any shelter has left.
 
 ## Other rules that a user would notice
 - A special bed may be lent while someone who needs one is unplaced for another reason, such as a

@@ -7,7 +7,7 @@
 // 3. Households with no needs.
 
 import ./beds { Counts, Resource }
-import ./fairness { fits_nowhere, has_no_claim, is_with_needs, needs_only }
+import ./fairness { fits_nowhere, has_no_claim, is_with_needs, needs_only, should_swap }
 import ./packing { Packing, Problem, Terms }
 import ./reshuffle
 import ./tidy
@@ -52,6 +52,11 @@ pub fn solve(take problem: Problem, patience: Int = max_fruitless_searches) -> A
         district.parties[party].people,
       )
     }
+  }
+
+  // Rule 7: like parties don't pass each other on the road.
+  claim every a in 0..district.parties.size {
+    every b in 0..district.parties.size { not should_swap(district, result.shelter_of, a, b) }
   }
 
   var packing = Packing(problem)

@@ -64,6 +64,20 @@ pub fn crowded_region(seed: u64) -> Region {
   scatter(edit rng, capacities, families, min_roads: 10)
 }
 
+// Many households are alike, and the shelters are about big enough for them.
+pub fn uniform_region(seed: u64) -> Region {
+  var rng = random.new(seed)
+  kinds = List.filled_by(rng.between(1, 5), _ => model.draw(edit rng, 3, 1))
+  families = List.filled_by(rng.between(4, 14), _ => kinds[rng.below(kinds.size)])
+  var capacities = List.filled(rng.between(3, 8), Counts {})
+  for people in families {
+    edit capacity = capacities[rng.below(capacities.size)]
+    capacity = capacity.plus(if rng.below(3) == 0 { model.draw(edit rng, 4, 1) } else { people })
+  }
+
+  scatter(edit rng, capacities, families, min_roads: 6)
+}
+
 // A small district with several homes, where each household has tried a shelter at random.
 pub fn small_packing(edit rng: random.Rng, terms: Terms) -> Packing {
   shelters = List.filled_by(rng.between(2, 4), _ => model.draw(edit rng, 7, 3))

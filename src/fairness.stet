@@ -1,4 +1,5 @@
-// When a party may be turned away, in the terms that `allocate`'s claims use. None of this runs.
+// When a party may be turned away, and how far it may be sent, in the terms that `allocate`'s claims
+// use. None of this runs.
 
 import ./beds { Counts, Resource }
 import ./packing { Problem }
@@ -55,4 +56,20 @@ pub proof fn leaving_frees_room(problem: Problem, shelter_of: [Int?], people: Co
       problem.load(fewer, shelter, resource) <= problem.load(shelter_of, shelter, resource)
     }
   }
+}
+
+// Two placed parties are alike, and would travel less in all if they swapped shelters.
+pub spec fn should_swap(problem: Problem, shelter_of: [Int?], a: Int, b: Int) -> Bool {
+  0 <= a < min(problem.parties.size, shelter_of.size)
+    and 0 <= b < min(problem.parties.size, shelter_of.size)
+    and problem.parties[a].people == problem.parties[b].people
+    and shelter_of[a] is some(at_a)
+    and shelter_of[b] is some(at_b)
+    and trip(problem, a, at_b) + trip(problem, b, at_a)
+      < trip(problem, a, at_a) + trip(problem, b, at_b)
+}
+
+pub spec fn trip(problem: Problem, party: Int, shelter: Int) -> Int {
+  traveler = problem.parties.get(party) else return 0
+  problem.meters.get(traveler.home)?.get(shelter) else 0
 }

@@ -69,6 +69,22 @@ fn check_plan(region: Region, patience: Int = allocate.max_fruitless_searches) {
       expect from_home[region.shelters[stay.shelter].place] == stay.route.meters
     }
   }
+
+  check_swaps(region, plan)
+}
+
+// No two placed households that are alike would travel less in all if they swapped shelters.
+fn check_swaps(region: Region, plan: Plan) {
+  from_shelters = region.shelters.map(shelter => distances(region, shelter.place))
+  for a, first in region.households {
+    for b, second in region.households {
+      (:placed(stay_a), :placed(stay_b)) = (plan.outcomes[a], plan.outcomes[b]) else continue
+      if first.people != second.people { continue }
+      swapped_a = from_shelters[stay_b.shelter][first.place] else continue
+      swapped_b = from_shelters[stay_a.shelter][second.place] else continue
+      expect stay_a.route.meters + stay_b.route.meters <= swapped_a + swapped_b
+    }
+  }
 }
 
 test "any small region's plan keeps the rules, and takes the shortest routes" (seed: u64) {
@@ -78,6 +94,12 @@ test "any small region's plan keeps the rules, and takes the shortest routes" (s
 test "so does a crowded region's" (seed: u64) {
   set_time_limit(120s)
   check_plan(drawn.crowded_region(seed))
+}
+
+test "so does that of a region where many households are alike" (seed: u64) {
+  var rng = random.new(seed)
+  patience = each(0, allocate.max_fruitless_searches)
+  for _ in 0..20 { check_plan(drawn.uniform_region(rng.next()), patience) }
 }
 
 test "so does a plan whose searches all give up after one move" (seed: u64) {
@@ -134,6 +156,7 @@ fn check_trips(region: Region) {
 test "nobody passes a nearer shelter with room, except to free a wanted bed" (seed: u64) {
   var rng = random.new(seed)
   for _ in 0..100 { check_trips(drawn.small_region(rng.next())) }
+  for _ in 0..20 { check_trips(drawn.uniform_region(rng.next())) }
 }
 
 test "a lent bed isn't named as a lack" {
