@@ -28,6 +28,12 @@
 - Places and scenarios aren't declared, so a misspelled one is taken for a new one.
 - While someone with needs is turned away, households that can reach the same shelters are sent
   farther if that frees special beds. Otherwise the shorter trip wins.
+- Like households swap at the end of rounds 2 and 3, so those with needs get the first pick of any
+  nearer room that a swap leads to. The swap that saves most between two shelters is made first,
+  and if that's a tie, the last in the file moves. Three that would only gain by all moving round
+  stay where they are.
+- A move to a nearer shelter after a swap is like any other. Rarely, it lets in a household whose
+  search gave up, or leads to a loan being called in or to round 3 being done again.
 - Households with no needs never change which households with needs are placed, only where they go.
 - Rarely, a move in round 2 leaves someone without needs in a bed that would let in a household
   whose members all have needs. It then gets in, and a borrowing household may lose its place,

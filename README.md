@@ -53,6 +53,9 @@ which usually finds any room that's there. The same files always give the same p
 too, the plan has a note, which counts each unplaced household whose search left anything untried,
 even if others have since taken the room.
 
+Two placed households that are alike, in all five counts, then swap shelters if that shortens the sum
+of their trips, and go on to any nearer shelter with room. Living near a shelter wins nobody a place.
+
 ## What's proved, checked and tested
 The proofs are about runs that finish. None says that the program ends, or that it never stops with
 an error. They start from the region that was read, and end at the plan that's handed to the printer.

@@ -10,6 +10,7 @@ import ./beds { Counts, Resource }
 import ./fairness { fits_nowhere, has_no_claim, is_with_needs, needs_only, should_swap }
 import ./packing { Packing, Problem, Terms }
 import ./reshuffle
+import ./swap
 import ./tidy
 import ./trade
 
@@ -118,6 +119,7 @@ fn admit_with_spilling(edit packing: Packing, with_needs: [Int], patience: Int) 
   claim packing.problem == old packing.problem, packing.overfills_none()
   claim places_only(packing, with_needs),
     withholds_none(packing.problem, packing.shelter_of, with_needs)
+  claim swap.misses_none(packing, :any_bed)
 
   queue = with_needs.sorted_by(party => packing.people(party).standard)
   var doubts = Set<Int>()
@@ -128,9 +130,28 @@ fn admit_with_spilling(edit packing: Packing, with_needs: [Int], patience: Int) 
     invariant places_only(packing, queue)
 
     doubts.add_all(settle(edit packing, queue, :any_bed, patience))
-    (party, shelter) = find_reclaim(packing, queue) else return doubts
-    reclaim(edit packing, party, shelter, queue)
+
+    // Swaps wait for any reclaim, or they'd decide which of two like parties is turned out.
+    if try_reclaim(edit packing, queue) { continue }
+    shorten_trips(edit packing, queue, :any_bed)
+    if not try_reclaim(edit packing, queue) { return doubts }
   }
+}
+
+// Returns whether there was a loan to call in.
+fn try_reclaim(edit packing: Packing, queue: [Int]) -> Bool {
+  proved require packing.overfills_none(), places_only(packing, queue)
+  claim packing.problem == old packing.problem,
+    packing.overfills_none(),
+    places_only(packing, queue)
+  claim result or identical(packing, old packing)
+  claim if not result and overlooks_none(packing, queue) {
+    withholds_none(packing.problem, packing.shelter_of, queue)
+  }
+
+  (party, shelter) = find_reclaim(packing, queue) else return false
+  reclaim(edit packing, party, shelter, queue)
+  true
 }
 
 // Turns out the shelter's parties, starting with the last in the queue, until `party` fits.
@@ -192,18 +213,22 @@ fn admit_the_rest(
   }
 
   proved require withholds_none(packing.problem, packing.shelter_of, with_needs)
+  proved require swap.misses_none(packing, :any_bed)
+  claim swap.misses_none(packing, :any_bed)
   claim packing.follows(old packing, without_needs, :any_bed),
     overlooks_none(packing, without_needs)
   claim withholds_none(packing.problem, needs_only(packing.problem, packing.shelter_of), with_needs)
 
   var trial = packing
   doubts = settle(edit trial, without_needs, :any_bed, patience)
+  shorten_trips(edit trial, without_needs, :any_bed)
   if is_fair(trial, with_needs, without_needs) {
     packing = trial
     return doubts
   }
 
   fallback_doubts = settle(edit packing, without_needs, :needs_stay, patience)
+  shorten_trips(edit packing, without_needs, :needs_stay)
 
   // This is fair because those with needs are just where round 2 left them.
   prove needs_only(packing.problem, packing.shelter_of) == old packing.shelter_of
@@ -260,6 +285,18 @@ fn settle(edit packing: Packing, queue: [Int], terms: Terms, take patience: Int)
     has_moved = tidy.improve(edit packing, everyone, terms)
     if not pass.has_admitted and not has_moved { return doubts }
   }
+}
+
+// Ends a round with swaps, once it's settled who has a place. After a swap a party may have a
+// nearer shelter with room, and its move there can let in another, so the round is settled again.
+// Those who are still out have had their full search, so a quick one will do, and it raises no new
+// doubt.
+fn shorten_trips(edit packing: Packing, queue: [Int], terms: Terms) {
+  proved require packing.overfills_none()
+  claim packing.follows(old packing, queue, terms), swap.misses_none(packing, terms)
+  claim if terms.may_spill and overlooks_none(old packing, queue) { overlooks_none(packing, queue) }
+
+  while swap.improve(edit packing, terms) { _ = settle(edit packing, queue, terms, patience: 0) }
 }
 
 type Pass { has_admitted: Bool = false, doubts: List<Int> = [] }

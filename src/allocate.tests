@@ -123,6 +123,43 @@ test "once patience has run out, one move is still found, and the rest is a doub
   expect picture(packing.shelter_of) == "1023-"
 }
 
+// The last households have homes of their own, at these distances from the shelters.
+fn scattered(shelters: Str, households: Str, meters: [List<Int>]) -> Problem {
+  var district = problem(shelters, households)
+  for at, row in meters {
+    district.parties[district.parties.size - meters.size + at].home = district.meters.size
+    district.meters.push(row)
+  }
+
+  district
+}
+
+test "after a swap, a household with needs gets the nearer room before one without" {
+  district = scattered("a a a", "a a s", [[8, 6, 7], [10, 0, 13], [1, 9, 0]])
+  expect picture(solve(district).shelter_of) == "210"
+}
+
+test "room that the moves after a swap leave is offered to those who were turned away" {
+  // The last household needs two couples to move, which a quick search doesn't find.
+  mill: List<Int> = [8, 6, 7, 7]
+  east: List<Int> = [10, 0, 13, 13]
+  district =
+    scattered("ssssdd ssssdd ssd ssd", "ssd ssd ssd ssd sdd", [mill, mill, east, east, mill])
+  allocation = solve(district, patience: 0)
+  expect picture(allocation.shelter_of) == "23110" and allocation.doubts == []
+}
+
+test "a swap doesn't decide which of two like households loses its place to a loan called in" {
+  // The first sp is moved to where it borrows, and the second lives there.
+  district = scattered("ssab aapdd sp", "aa ad ad sp sp", [[0, 9, 1], [5, 0, 1]])
+  expect picture(solve(district).shelter_of) == "011-2"
+}
+
+test "households without needs still swap when those with needs have to stay put" {
+  district = scattered("bsd ap ss ss", "ps a a sd ss ss", [[9, 9, 4, 3], [9, 9, 7, 0]])
+  expect picture(solve(district).shelter_of) == "01--23"
+}
+
 type World { shelters: List<Counts>, households: List<Counts> }
 
 fn small_world(seed: u64) -> World {

@@ -1,5 +1,5 @@
-// When a party may be turned away, and how far it may be sent, in the terms that `allocate`'s claims
-// use. None of this runs.
+// When a party may be turned away, and how far it may be sent, in the terms that `allocate`'s
+// claims use. None of this runs.
 
 import ./beds { Counts, Resource }
 import ./packing { Problem }

@@ -146,9 +146,13 @@ pub spec fn Packing.follows(self, before: Packing, newcomers: [Int], terms: Term
 
 pub fn Packing.people(self, party: Int) -> Counts { @problem.parties[party].people }
 
-pub fn Packing.meters(self, party: Int, shelter: Int) -> Int {
-  @problem.meters[@problem.parties[party].home][shelter]
+pub fn Packing.shelter(self, guest: Int) -> Int {
+  @shelter_of[guest] else panic("a guest has a shelter")
 }
+
+// The meters from a party's home to each shelter.
+pub fn Packing.trips(self, party: Int) -> [Int] { @problem.meters[@problem.parties[party].home] }
+pub fn Packing.meters(self, party: Int, shelter: Int) -> Int { @trips(party)[shelter] }
 
 pub fn Packing.has_unplaced_needs(self) -> Bool {
   for party, shelter in @shelter_of {
@@ -185,6 +189,28 @@ pub fn Packing.remove(edit self, party: Int) {
   @room[shelter] = @room[shelter].plus(people)
   edit group = @guests[shelter].get(people) else panic("a guest is in a group")
   _ = group.swap_remove(party)
+}
+
+// Rule 8. Since `before`, the same parties have a place and each shelter has the same room. Only
+// parties that are made up of `people` have moved.
+pub spec fn Packing.only_swaps(self, before: Packing, people: Counts) -> Bool {
+  @problem == before.problem and @room == before.room and every party, place in @shelter_of {
+    place == before.shelter_of[party]
+      or (place is not none
+        and before.shelter_of[party] is not none
+        and @problem.parties[party].people == people)
+  }
+}
+
+pub fn Packing.swap(edit self, a: Int, b: Int) {
+  require @people(a) == @people(b)
+  claim @only_swaps(old self, @people(a))
+
+  (at_a, at_b) = (@shelter(a), @shelter(b))
+  @remove(a)
+  @remove(b)
+  @place(a, at_b)
+  @place(b, at_a)
 }
 
 pub data Move { people: Counts, from: Int, to: Int }

@@ -105,14 +105,33 @@ test "while nobody has to be moved, each gets the nearest room at its turn" (see
   problem.meters = households.map(_ => shelters.map(_ => rng.below(9)))
   for number in 0..households.size { problem.parties[number].home = number }
 
-  shelter_of = allocate.solve(problem).shelter_of
+  var first_choice = households.map(_ => 0)
   for number in turns(households, :first) + turns(households, :third) {
     nearest = List
         .filled_by(free.size, shelter => shelter)
         .filter(shelter => free[shelter] >= sizes[number])
         .min_by(shelter => problem.meters[number][shelter])
       else panic("there's always room")
-    expect shelter_of[number] == nearest
+    first_choice[number] = nearest
     free[nearest] -= sizes[number]
   }
+
+  // That's where they stay, unless two that are alike would gain by swapping.
+  meters = problem.meters
+  everyone = List.filled_by(households.size, number => number)
+  has_swap = everyone.any(a => everyone.any(b => {
+    sizes[a] == sizes[b]
+      and meters[a][first_choice[b]] + meters[b][first_choice[a]]
+        < meters[a][first_choice[a]] + meters[b][first_choice[b]]
+  }))
+
+  chosen = allocate.solve(problem).shelter_of.map(shelter => shelter else panic("there's room"))
+  expect (chosen != first_choice) == has_swap
+  expect everyone.sum(a => meters[a][chosen[a]]) + Int(has_swap)
+    <= everyone.sum(a => meters[a][first_choice[a]])
+
+  // With a different number of pets each, no two are alike.
+  for number, edit party in problem.parties { party.people.pets = number }
+  for edit capacity in problem.capacities { capacity.pets = everyone.sum() }
+  expect allocate.solve(problem).shelter_of == first_choice.map(shelter => some(shelter))
 }

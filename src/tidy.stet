@@ -45,9 +45,13 @@ fn better_shelter(packing: Packing, party: Int, terms: Terms, is_scarce: Bool) -
 
   waste_here = if is_scarce { added_waste(people, packing.room[current].plus(people)) } else { 0 }
   var best: Int? = none, best_cost = (waste_here, packing.meters(party, current))
-  for shelter, room in packing.room {
+  for shelter, meters in packing.trips(party) {
+    // Waste is never below 0, so most shelters are ruled out by their distance alone.
+    if (0, meters) >= best_cost { continue }
+
+    room = packing.room[shelter]
     if shelter == current or not terms.fits(people, room) { continue }
-    cost = (if is_scarce { added_waste(people, room) } else { 0 }, packing.meters(party, shelter))
+    cost = (if is_scarce { added_waste(people, room) } else { 0 }, meters)
     if cost < best_cost { (best, best_cost) = (shelter, cost) }
   }
 
