@@ -12,6 +12,7 @@
 7. No two placed households that are alike, in all five counts, could shorten the sum of their trips
    by swapping shelters.
 8. A swap changes neither who has a place nor what any shelter has left.
+9. The note names exactly the households that it counts, and each of them was turned away.
 
 ## Other rules that a user would notice
 - A special bed may be lent while someone who needs one is unplaced for another reason, such as a

@@ -50,8 +50,9 @@ Ties go by the order of the file. A household gets the nearest shelter with room
 placed households are moved between shelters to make some. That search has a limit, which 15 tightly
 packed households can reach. For a household with needs, moves and swaps are then tried at random,
 which usually finds any room that's there. The same files always give the same plan. If that fails
-too, the plan has a note, which counts each unplaced household whose search left anything untried,
-even if others have since taken the room.
+too, the plan has a note, which counts and names each unplaced household whose search left anything
+untried, even if others have since taken the room. It lists those with special needs first, and each
+group in the order of the file.
 
 Two placed households that are alike, in all five counts, then swap shelters if that shortens the sum
 of their trips, and go on to any nearer shelter with room. Living near a shelter wins nobody a place.

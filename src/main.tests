@@ -342,3 +342,61 @@ test "one swap can lead to another" with scenarios {
     stdout: stdout,
   )
 }
+
+test "the note names those that it counts, with needs first and then by the file" with scenarios {
+  // In each of two towns, nine halls have three beds each, and eleven couples want them.
+  var roads = "", shelters = "", households = "", placed = "", not_placed = "", left = ""
+  for (town, kind) in [("N", "standard"), ("S", "accessible")] {
+    (hall, couple) = if town == "N" { ("3,0", "2,0") } else { ("0,3", "0,2") }
+    beds = if town == "N" { "beds" } else { "accessible beds" }
+    row = if town == "N" { "1 of 3      0 of 0" } else { "0 of 0      1 of 3" }
+    for n in 1..=9 {
+      if n < 9 { roads.add("{town}Road{n},{town}{n},{town}{n + 1},1.0 ") }
+      shelters.add("{town}Hall{n},{town}{n},{hall},0,0,0 ")
+      households.add("{town}Home{n},{town}{n},{couple},0,0,0 ")
+      placed.add("  {town}Home{n} goes to {town}Hall{n}\n")
+      placed.add("    beds: 2 {kind}\n    route: already at {town}{n}\n")
+      left.add("  {town}Hall{n}         {row}   0 of 0              0 of 0  0 of 0\n")
+    }
+
+    for n in 10..=11 {
+      households.add("{town}Home{n},{town}{n - 9},{couple},0,0,0 ")
+      not_placed.add("  {town}Home{n} (needs 2 {kind}) fits no shelter that it can reach\n")
+      for at in 1..=9 {
+        not_placed.add("    {town}Hall{at} lacks {beds} (2 needed, 1 of 3 left)\n")
+      }
+    }
+  }
+
+  // No search could help Vega, so the note leaves Vega out.
+  households.add("Vega,S1,0,0,1,0,0")
+  not_placed.add("  Vega (needs 1 powered) fits no shelter that it can reach\n")
+  for at in 1..=9 {
+    not_placed.add("    SHall{at} lacks powered beds (1 needed, it has none)\n")
+  }
+
+  stdout = """
+    == calm ==
+    Closed roads: none
+
+    Placed
+    {placed}
+    Not placed
+    {not_placed}
+    Note: not every way of moving households between shelters was tried, so more might fit.
+    That affects 4 of the unplaced households, 2 with special needs.
+      SHome10 (needs 2 accessible)
+      SHome11 (needs 2 accessible)
+      NHome10 (needs 2 standard)
+      NHome11 (needs 2 standard)
+
+    Capacity left  standard  accessible  powered  accessible+powered    pets
+    {left}
+    == Summary ==
+    Households (people)   placed  turned away  cut off
+      calm               18 (36)        5 (9)    0 (0)
+
+    """
+
+  expect_output(roads, shelters, households, "calm,", stdout)
+}

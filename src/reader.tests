@@ -156,6 +156,13 @@ pub fn Reader.expect_plan(edit self, scenario: Scenario, plan: Plan) {
     expect number(note[0]) == Set.of(plan.doubts).count(at => plan.outcomes[at] is :turned_away(_))
     expect number(note[1])
       == plan.doubts.count(at => model.needs_special_bed(households[at].people))
+
+    for has_needs in [true, false] {
+      for at, Household { name, people, .. } in households {
+        if not plan.doubts.has(at) or model.needs_special_bed(people) != has_needs { continue }
+        expect read_bedding(read(@line(), "{name} (needs *)")[0]) == Bedding { exact: people }
+      }
+    }
   }
 
   expect @line() == "Capacity left standard accessible powered accessible+powered pets"

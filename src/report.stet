@@ -101,8 +101,10 @@ fn turned_away_text(region: Region, household: Household, refusals: [Refusal]) -
 
 fn doubts_text(region: Region, doubts: [Int]) -> Text {
   with_needs = doubts.count(household => region.households[household].people.has_needs())
+  in_order = doubts.sorted_by(number => (not region.households[number].people.has_needs(), number))
   "\nNote: not every way of moving households between shelters was tried, so more might fit.\n"
     + "That affects {doubts.size} of the unplaced households, {with_needs} with special needs.\n"
+    + in_order.map(number => "  {needs_text(region.households[number])}\n").join("")
 }
 
 fn lack_text(lack: Lack) -> Text {

@@ -57,7 +57,7 @@ test "a lack says how much is left" {
     == "accessible or powered beds (2 needed, 1 of 1 left)"
 }
 
-test "a plan says when its search gave up" {
+test "a plan says when its search gave up, and for whom" {
   region = valley()
   var text = "", doubtful = plan.make(region, region.scenarios[0])
   doubtful.doubts = [1]
@@ -65,6 +65,8 @@ test "a plan says when its search gave up" {
   expect text.contains(
     "so more might fit.\nThat affects 1 of the unplaced households, 1 with special"
   )
+
+  expect text.contains("special needs.\n  Bell (needs 1 accessible; 1 pet)\n\nCapacity left")
 }
 
 test "any plan's text reads back as that plan" (seed: u64, scale: u16) {

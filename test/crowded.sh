@@ -23,3 +23,7 @@ start=$(date +%s)
 "$PROGRAM" roads.csv shelters.csv households.csv scenarios.csv > out
 echo "$households differing households took $(( $(date +%s) - start )) s"
 grep -q '^Note: not every way' out
+
+# The note names as many households as it counts.
+counted=$(sed -n 's/^That affects \([0-9]*\) .*/\1/p' out)
+[ "$(sed -n '/^Note:/,/^$/p' out | grep -c '^  H[0-9]* (needs .*)$')" = "$counted" ]

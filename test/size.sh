@@ -47,5 +47,5 @@ start=$(date +%s)
 echo "3 scenarios for $households households took $(( $(date +%s) - start )) s"
 tail -n 4 out
 
-# Every household appears once in each scenario.
-[ "$(grep -c '^  H[0-9]' out)" = $(( households * 3 )) ]
+# Every household appears once in each scenario, apart from being named in a note.
+[ "$(sed '/^Note:/,/^$/d' out | grep -c '^  H[0-9]')" = $(( households * 3 )) ]
