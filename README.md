@@ -69,6 +69,10 @@ an error. They start from the region that was read, and end at the plan that's h
 - In the whole plan, each placed household has a suitable bed for every member and a space for every
   pet. At each shelter, what's given out and what's left add up to the capacity of each kind, and
   what's left is never negative.
+- The search never ends with two placed households that are alike and could shorten the sum of their
+  trips by swapping. That's by the distances that it's given, and finding those is only tested.
+- A swap leaves the same households placed, and each shelter with the same room. The moves to nearer
+  shelters that follow it can change what's left.
 - A household that the search turns away fits none of the shelters that it was offered. If it has
   needs, it wouldn't fit even if every household without needs left. If all its members have needs,
   it wouldn't fit even if every special bed held by someone without needs were handed back. That it's
@@ -84,6 +88,8 @@ stops. It's proved that a plan is only printed or counted in the summary if thes
   for each shelter that it can reach.
 - Each lack in a reason has the plan's own numbers, and the household needs more than is left. A
   special bed is only named if the lent ones wouldn't be enough either.
+- Each household that the note is about was turned away, and is counted once. That the printed names
+  and counts are those households' is only tested.
 
 The audit also checks these, but those checks are only tested:
 - A household that's turned away can reach each shelter that its reason lists.
@@ -103,7 +109,7 @@ The audit also checks these, but those checks are only tested:
 - That the note counts everyone who might have fitted. That uses the same model, and crowded
   districts that are made to have room for everyone.
 - That routes are the shortest, that a household gets the nearest shelter with room, and that a
-  reason names all that's lacking.
+  reason names all that's lacking. Also that a swap which saves nothing isn't made.
 
 A city of 100,000 households, 200 shelters and 90,000 junctions takes about 5 seconds a scenario,
 in 650 MB. Memory grows with shelters times junctions. The search's worst case is a crowd of

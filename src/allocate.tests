@@ -257,6 +257,19 @@ test "where there's room for everyone, each household is placed or in doubt" (se
   }
 }
 
+test "that's so when homes are apart and households swap, even if searches give up early" (
+  seed: u64,
+) {
+  world = exactly_full_world(seed)
+  var rng = random.new(seed)
+  meters = world.households.map(_ => world.shelters.map(_ => rng.below(9)))
+  var district = Problem { ..village(world.shelters, world.households), meters }
+  for home, edit party in district.parties { party.home = home }
+
+  Allocation { shelter_of, doubts } = solve(district, patience: 0)
+  for party, place in shelter_of { expect (place is none) == doubts.has(party) }
+}
+
 // Families in which one or two have needs. The shelters are made to hold them, with two beds over.
 fn town_with_room(seed: u64) -> World {
   var rng = random.new(seed)

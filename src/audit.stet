@@ -19,6 +19,7 @@ pub type Fault =
   | room_overlooked
   | special_bed_withheld
   | needless_loan
+  | wrong_note
 
 pub fn check(region: Region, scenario: Scenario, plan: Plan) {
   claim if succeeds { rules.are_kept(region, scenario, plan) }
@@ -32,6 +33,7 @@ pub fn check(region: Region, scenario: Scenario, plan: Plan) {
   reachable = Reachable(region, scenario)
   check_room(region, scenario, plan, reachable, ledger.room)
   check_special_beds(region, scenario, plan, reachable, ledger.room_for_needs)
+  check_doubts(plan)
 
   // The reasons come last, since a household that should have a place can't have a true one.
   for number, household in region.households {
@@ -62,6 +64,17 @@ fn check_stays(region: Region, scenario: Scenario, plan: Plan) {
     }
 
     if not is_open_route(region, scenario, household, stay) { fail Fault.wrong_route }
+  }
+}
+
+fn check_doubts(plan: Plan) {
+  claim if succeeds { rules.doubts_were_turned_away(plan) }
+
+  var seen = Set<Int>()
+  for number in plan.doubts {
+    if plan.outcomes.get(number) is not some(:turned_away(_)) or not seen.add(number) {
+      fail Fault.wrong_note
+    }
   }
 }
 

@@ -72,6 +72,12 @@ test "a false or incomplete reason is caught" {
   expect check_spoiled_reason((edit all) => { all[1].lacks = all[0].lacks }) fails :wrong_reason
 }
 
+test "a note about a household that wasn't turned away, or about one twice, is caught" {
+  check_spoiled((edit made) => { made.doubts = [1] })
+  other = each(0, 1, 2, 3)
+  expect check_spoiled((edit made) => { made.doubts = [1, other] }) fails :wrong_note
+}
+
 // Checks a plan in which everyone is at one place, and goes to the shelter that a picture shows.
 fn check_picture(shelters: Str, households: Str, where_to: Str, blames_loans: Bool = false) {
   region = Region {

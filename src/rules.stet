@@ -12,6 +12,7 @@ pub spec fn are_kept(region: Region, scenario: Scenario, plan: Plan) -> Bool {
     and no_special_bed_is_withheld(region, scenario, plan)
     and no_room_is_overlooked(region, scenario, plan)
     and reasons_are_true(region, scenario, plan)
+    and doubts_were_turned_away(plan)
 }
 
 // Rule 1. Each household has one outcome. If that's a shelter, each member has a suitable bed there
@@ -142,6 +143,12 @@ pub spec fn is_true(refusal: Refusal, people: Counts, region: Region, plan: Plan
         and lack.capacity == region.shelters[refusal.shelter].capacity.units(lack.resource)
         and lack.needed > lack.left + total(plan.outcomes, refusal.shelter, :lent, lack.resource)
     }
+}
+
+// Rule 9. Each household that the note is about was turned away, and is counted once.
+pub spec fn doubts_were_turned_away(plan: Plan) -> Bool {
+  routes.has_no_repeats(plan.doubts)
+    and every number in plan.doubts { plan.outcomes.get(number) is some(:turned_away(_)) }
 }
 
 // Whether any route at all leads from a place to a shelter.
