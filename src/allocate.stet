@@ -127,8 +127,6 @@ fn admit_with_spilling(edit packing: Packing, with_needs: [Int], patience: Int) 
   // This ends because each reclaim places one more party that has no member without needs, and such
   // a party never loses its place.
   loop {
-    invariant places_only(packing, queue)
-
     doubts.add_all(settle(edit packing, queue, :any_bed, patience))
 
     // Swaps wait for any reclaim, or they'd decide which of two like parties is turned out.

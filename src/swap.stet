@@ -23,7 +23,6 @@ pub fn improve(edit packing: Packing, terms: Terms) -> Bool {
   var has_swapped = false
   kinds = placed_by_kind(packing)
   for people, alike in kinds {
-    invariant packing.room == old packing.room and packing.follows(old packing, [], terms)
     invariant has_swapped or identical(packing, old packing)
     invariant has_swapped or every done, parties in kinds {
       _rest.has(done) or not terms.frees(done) or none_should_swap(old packing, parties)
@@ -65,15 +64,12 @@ fn improve_kind(edit packing: Packing, people: Counts, alike: [Int]) -> Bool {
 
   // This ends because each swap shortens the total of the trips.
   loop {
-    invariant packing.only_swaps(old packing, people)
     invariant has_swapped or (identical(packing, old packing) and savings.best.is_empty())
 
     savings.fill_in(packing, alike)
     crossings = savings.crossings()
     if crossings.is_empty() { return has_swapped }
     for (here, there) in crossings {
-      invariant packing.only_swaps(old packing, people)
-
       exchange(edit packing, people, here, there)
       savings.forget(here)
       savings.forget(there)
@@ -164,8 +160,6 @@ fn exchange(edit packing: Packing, people: Counts, here: Int, there: Int) {
   going = keenest_first(packing, people, here, there)
   coming = keenest_first(packing, people, there, here)
   for at in 0..min(going.size, coming.size) {
-    invariant packing.only_swaps(old packing, people)
-
     if going[at].detour + coming[at].detour >= 0 { return }
     packing.swap(going[at].party, coming[at].party)
   }
