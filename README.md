@@ -54,8 +54,9 @@ too, the plan has a note, which counts and names each unplaced household whose s
 untried, even if others have since taken the room. It lists those with special needs first, and each
 group in the order of the file.
 
-Two placed households that are alike, in all five counts, then swap shelters if that shortens the sum
-of their trips, and go on to any nearer shelter with room. Living near a shelter wins nobody a place.
+Two placed households that are alike, in all five counts, then swap shelters if that shortens the
+sum of their trips, and go on to any nearer shelter with room. Living near a shelter doesn't change
+a household's rank.
 
 ## What's proved, checked and tested
 The proofs are about runs that finish. None says that the program ends, or that it never stops with
@@ -111,6 +112,6 @@ The audit also checks these, but those checks are only tested:
 - That routes are the shortest, that a household gets the nearest shelter with room, and that a
   reason names all that's lacking. Also that a swap which saves nothing isn't made.
 
-A city of 100,000 households, 200 shelters and 90,000 junctions takes about 5 seconds a scenario,
+A city of 100,000 households, 200 shelters and 90,000 junctions takes 5 to 6 seconds a scenario,
 in 650 MB. Memory grows with shelters times junctions. The search's worst case is a crowd of
 households that all differ, where 2,000 of them and 200 shelters take about 45 seconds.

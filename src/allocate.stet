@@ -287,13 +287,14 @@ fn settle(edit packing: Packing, queue: [Int], terms: Terms, take patience: Int)
 
 // Ends a round with swaps, once it's settled who has a place. After a swap a party may have a
 // nearer shelter with room, and its move there can let in another, so the round is settled again.
-// Those who are still out have had their full search, so a quick one will do, and it raises no new
-// doubt.
+// Those who are still out have had their full search, so a quick one will do, with no new doubts.
 fn shorten_trips(edit packing: Packing, queue: [Int], terms: Terms) {
   proved require packing.overfills_none()
   claim packing.follows(old packing, queue, terms), swap.misses_none(packing, terms)
   claim if terms.may_spill and overlooks_none(old packing, queue) { overlooks_none(packing, queue) }
 
+  // This ends because a swap adds no waste and shortens the trips, and settling never undoes that
+  // except to place someone or to lower the waste.
   while swap.improve(edit packing, terms) { _ = settle(edit packing, queue, terms, patience: 0) }
 }
 
