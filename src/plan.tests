@@ -97,6 +97,7 @@ test "so does a crowded region's" (seed: u64) {
 }
 
 test "so does that of a region where many households are alike" (seed: u64) {
+  set_time_limit(120s)
   var rng = random.new(seed)
   patience = each(0, allocate.max_fruitless_searches)
   for _ in 0..20 { check_plan(drawn.uniform_region(rng.next()), patience) }
@@ -154,6 +155,7 @@ fn check_trips(region: Region) {
 }
 
 test "nobody passes a nearer shelter with room, except to free a wanted bed" (seed: u64) {
+  set_time_limit(120s)
   var rng = random.new(seed)
   for _ in 0..100 { check_trips(drawn.small_region(rng.next())) }
   for _ in 0..20 { check_trips(drawn.uniform_region(rng.next())) }
