@@ -1,5 +1,10 @@
 # Notes
 
+## Open question
+- Should a shelters file take counts above 4,294,967,295? Households that add up to more can get a
+  supplies list that takes a count past that. The list is printed, since rule 11 calls for it, but a
+  file with it added is refused, so rule 10 can't be tried there.
+
 ## Rules that always hold
 1. A household stays together, pets included, in one shelter, and each person has a bed that meets
    their needs.
@@ -13,6 +18,11 @@
    by swapping shelters.
 8. A swap changes neither who has a place nor what any shelter has left.
 9. The note names exactly the households that it counts, and each of them was turned away.
+10. Adding the supplies list to the shelters file, and running without `--supplies`, gives exactly
+    the outcomes that the report shows with supplies. Those plans keep rules 1 to 9.
+11. With the list added, nobody is turned away in any scenario, unless every shelter that they can
+    reach would need more beds than its limit allows.
+12. No shelter gets more beds than its limit.
 
 ## Other rules that a user would notice
 - A special bed may be lent while someone who needs one is unplaced for another reason, such as a
@@ -56,3 +66,8 @@
 - An empty count is refused, and isn't taken for 0. So is a household with no people, or a scenarios
   file with no rows.
 - Counts go up to 4,294,967,295, and a road up to 4,000,000 km. Lengths are rounded to meters.
+- A shelter's limit is for the whole list, so beds that were added for one scenario use it up for
+  all. A shelter at its limit can still get pet spaces.
+- Nothing is taken off the list, even if later additions make it needless.
+- Those who are cut off get no supplies, and don't count when the scenarios are put in order.
+- With `--supplies`, two columns named `max_extra_beds` are refused. Without it, both are ignored.
