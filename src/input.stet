@@ -7,13 +7,20 @@ import ./sheet { Mistake, Name, Row }
 pub type File = roads | shelters | households | scenarios
 pub data BadInput { file: File, mistake: Mistake }
 
-pub fn read(roads: Str, shelters: Str, households: Str, scenarios: Str) -> Region {
+// Without `with_limits`, the shelters' `max_extra_beds` is ignored like any unknown column.
+pub fn read(
+  roads: Str,
+  shelters: Str,
+  households: Str,
+  scenarios: Str,
+  with_limits: Bool = false,
+) -> Region {
   var places = Names {}, road_names = Names {}
   all_roads = in_file(:roads, () => read_roads(roads, edit places, edit road_names))
   Region {
     places: places.spellings,
     roads: all_roads,
-    shelters: in_file(:shelters, () => read_shelters(shelters, places)),
+    shelters: in_file(:shelters, () => read_shelters(shelters, places, with_limits)),
     households: in_file(:households, () => read_households(households, places)),
     scenarios: in_file(:scenarios, () => read_scenarios(scenarios, road_names)),
   }
@@ -59,8 +66,9 @@ fn read_place(row: Row, places: Names) -> Int {
   places.find(name) else fail row.mistake("no road starts or ends at \"{name.text}\"")
 }
 
-fn rows_with_counts(text: Str, name_column: Str) -> List<Row> {
-  sheet.rows(text, [name_column, "place", "standard", "accessible", "powered", "both", "pets"])
+fn rows_with_counts(text: Str, name_column: Str, optional: [Str] = []) -> List<Row> {
+  columns = [name_column, "place", "standard", "accessible", "powered", "both", "pets"]
+  sheet.rows(text, columns, optional)
 }
 
 fn read_counts(row: Row) -> Counts {
@@ -73,12 +81,16 @@ fn read_counts(row: Row) -> Counts {
   }
 }
 
-fn read_shelters(text: Str, places: Names) -> List<Shelter> {
+const limit_column = "max_extra_beds"
+
+fn read_shelters(text: Str, places: Names, with_limits: Bool) -> List<Shelter> {
   var names = Names {}
-  rows_with_counts(text, "shelter").map(row => Shelter {
+  optional: List<Str> = if with_limits { [limit_column] } else { [] }
+  rows_with_counts(text, "shelter", optional).map(row => Shelter {
     name: names.read_new(row, "shelter"),
     place: read_place(row, places),
     capacity: read_counts(row),
+    max_extra_beds: if row.has(limit_column) { u32(row.count(limit_column)) } else { none },
   })
 }
 

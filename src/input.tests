@@ -168,3 +168,38 @@ test "wherever a scenario's row lists roads, they're closed or the row is refuse
     expect read_closures(text).scenarios[0].closed_roads == listed
   }
 }
+
+// Reads one shelter, whose row and header go on with these.
+fn read_limit(headings: Str, cells: Str, with_limits: Bool = true) -> Region {
+  read(
+    "road,from,to,km\nQuay,Dock,Hill,1",
+    "shelter,place,standard,accessible,powered,both,pets,{headings}\nHall,Hill,1,0,0,0,0,{cells}",
+    "household,place,standard,accessible,powered,both,pets",
+    "scenario,closed_road\ncalm,",
+    with_limits,
+  )
+}
+
+test "a shelter has a limit on extra beds only if there's a column for it" {
+  expect read_limit("max_extra_beds", "0").shelters[0].max_extra_beds == 0
+  expect read_limit("note, Max_Extra_Beds", "x, 12").shelters[0].max_extra_beds == 12
+  expect read_limit("note", "12").shelters[0].max_extra_beds is none
+}
+
+test "a bad limit is refused like any other count, and so is a second one" {
+  cell = each("", "-1", "1.5", "many", "4294967296")
+  expect complaint(() => read_limit("max_extra_beds", cell))
+    == "shelters 2: \"max_extra_beds\" must be a whole number from 0 to 4294967295, not \"{cell}\""
+  expect complaint(() => read_limit("max_extra_beds,max_extra_beds", "1,1"))
+    == `shelters 1: two columns are named "max_extra_beds"`
+}
+
+test "limits are ignored unless they're asked for" {
+  (headings, cells) = each(
+    ("max_extra_beds", "3"),
+    ("max_extra_beds", ""),
+    ("max_extra_beds,max_extra_beds", "1,many"),
+  )
+
+  expect read_limit(headings, cells, with_limits: false) == read_limit("note", "")
+}

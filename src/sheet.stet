@@ -26,18 +26,19 @@ pub type Row {
   pub readonly stray: Text?,  // The first cell that has text but no heading, made safe to print.
 }
 
-// Returns the rows that aren't blank. The header must have `columns`, and any others are ignored.
-pub fn rows(text: Str, columns: [Str]) -> List<Row> {
-  parse(text, columns) catch csv.ParseError(e) {
+// Returns the rows that aren't blank. The header must have `columns` and may have `optional` ones.
+// Any others are ignored.
+pub fn rows(text: Str, columns: [Str], optional: [Str] = []) -> List<Row> {
+  parse(text, columns, optional) catch csv.ParseError(e) {
     fail Mistake { line: e.line, message: "{e.kind.message()}" }
   }
 }
 
-fn parse(text: Str, columns: [Str]) -> List<Row> {
+fn parse(text: Str, required: [Str], optional: [Str]) -> List<Row> {
   // A named reader won't do, since it refuses a repeated heading even if that column is ignored.
   var reader = csv.reader(text, ',')
   headings = if reader.next() { reader.row.map(heading => key_of(heading)) } else { [] }
-  positions = find_columns(headings, columns, reader.line)
+  positions = find_columns(headings, required, optional, reader.line)
 
   var found = List<Row>()
   while reader.next() {
@@ -47,24 +48,29 @@ fn parse(text: Str, columns: [Str]) -> List<Row> {
     }
 
     var cells = Map<Text, Text>()
-    for at, column in columns { cells[column] = unicode.trim(reader.row[positions[at]]) }
+    for column, at in positions { cells[column] = unicode.trim(reader.row[at]) }
     found.push(Row { line: reader.line, cells, stray: find_stray(headings, reader.row) })
   }
 
   found
 }
 
-fn find_columns(headings: [Text], columns: [Str], line: Int) -> List<Int> {
-  columns.map(column => {
+fn find_columns(headings: [Text], required: [Str], optional: [Str], line: Int) -> Map<Text, Int> {
+  var positions = Map<Text, Int>()
+  for column in required + optional {
     if headings.count(heading => heading == column) > 1 {
       fail Mistake { line, message: "two columns are named \"{column}\"" }
     }
 
-    headings.find_where(heading => heading == column) else {
-      message = "there's no column \"{column}\"; the header should be {columns.join(",")}"
+    if headings.find_where(heading => heading == column) is some(at) {
+      positions[column] = at
+    } else if required.has(column) {
+      message = "there's no column \"{column}\"; the header should be {required.join(",")}"
       fail Mistake { line, message }
     }
-  })
+  }
+
+  positions
 }
 
 // The first column doesn't count, since some programs number the rows there.
@@ -79,6 +85,9 @@ fn find_stray(headings: [Text], cells: [Text]) -> Text? {
 }
 
 pub fn Row.mistake(self, take message: Text) -> Mistake { Mistake { line: @line, message } }
+
+// Whether an optional column was asked for and is there.
+pub fn Row.has(self, column: Str) -> Bool { @cells.has(column) }
 
 fn Row.cell(self, column: Str) -> Str {
   @cells.get(column) else panic("only listed columns are read")
