@@ -76,6 +76,36 @@ pub fn features_used(shelter: Counts, households: [Counts]) -> Int {
   kept.sum(bed => Int(bed.accessible) + Int(bed.powered))
 }
 
+pub fn sum(a: Counts, b: Counts) -> Counts {
+  Counts {
+    standard: a.standard + b.standard,
+    accessible: a.accessible + b.accessible,
+    powered: a.powered + b.powered,
+    both: a.both + b.both,
+    pets: a.pets + b.pets,
+  }
+}
+
+// Tries every addition, from the smallest up, until the shelter can house the households.
+pub fn smallest_addition(shelter: Counts, households: [Counts]) -> Counts {
+  all_pets = households.sum(household => household.pets)
+  for beds in 0..=households.sum(household => one_by_one(household).size) {
+    for both in 0..=beds {
+      for powered in 0..=beds - both {
+        for accessible in 0..=beds - both - powered {
+          for pets in 0..=all_pets {
+            standard = beds - both - powered - accessible
+            extra = Counts { standard, accessible, powered, both, pets }
+            if can_house(sum(shelter, extra), households) { return extra }
+          }
+        }
+      }
+    }
+  }
+
+  panic("a new bed for everyone is enough")
+}
+
 pub fn needs_special_bed(household: Counts) -> Bool {
   one_by_one(household).any(person => person.accessible or person.powered)
 }
