@@ -373,7 +373,7 @@ fn ranked(packing: Packing) -> List<Int> {
 
 // Lower comes first: the greatest need, then the most people with needs, then the fewest without.
 // Households with no needs go largest first, since small ones can fill the gaps that are left.
-fn rank(people: Counts) -> (Int, Int, Int) {
+pub fn rank(people: Counts) -> (Int, Int, Int) {
   if not people.has_needs() { return (3, 0, -people.standard) }
   urgency = if people.both > 0 { 0 } else if people.powered > 0 { 1 } else { 2 }
   (urgency, -people.special(), people.standard)

@@ -78,6 +78,21 @@ pub fn uniform_region(seed: u64) -> Region {
   scatter(edit rng, capacities, families, min_roads: 6)
 }
 
+// Adds two more scenarios, and in half of the regions a limit on each shelter's extra beds.
+pub fn for_supplies(take region: Region, seed: u64) -> Region {
+  var rng = random.new(~seed)
+  for name in ["flood", "storm"] {
+    closed = List.filled_by(region.roads.size, road => Int(road)).filter(_ => rng.below(2) == 0)
+    region.scenarios.push(Scenario { name, closed_roads: Set.of(closed) })
+  }
+
+  if rng.below(2) == 0 {
+    for edit shelter in region.shelters { shelter.max_extra_beds = u32(rng.below(5)) }
+  }
+
+  region
+}
+
 // A small district with several homes, where each household has tried a shelter at random.
 pub fn small_packing(edit rng: random.Rng, terms: Terms) -> Packing {
   shelters = List.filled_by(rng.between(2, 4), _ => model.draw(edit rng, 7, 3))

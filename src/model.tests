@@ -3,6 +3,7 @@
 
 import random
 import ./beds { Counts }
+import ./region { Region, Scenario }
 
 // What a bed offers, or what a person needs.
 type Features { accessible: Bool, powered: Bool }
@@ -108,6 +109,23 @@ pub fn smallest_addition(shelter: Counts, households: [Counts]) -> Counts {
 
 pub fn needs_special_bed(household: Counts) -> Bool {
   one_by_one(household).any(person => person.accessible or person.powered)
+}
+
+// The least distance from one place to each other, found by trying every road over and over.
+pub fn distances(region: Region, scenario: Scenario, from: Int) -> List<Int?> {
+  var best: List<Int?> = region.places.map(_ => none)
+  best[from] = 0
+  for _ in region.places {
+    for number, road in region.roads {
+      if scenario.closed_roads.has(number) { continue }
+      for (start, end) in [(road.from, road.to), (road.to, road.from)] {
+        via = (best[start] else continue) + road.meters
+        best[end] = min(best[end] else via, via)
+      }
+    }
+  }
+
+  best
 }
 
 // From 1 to `max_size` beds or people, about half of them standard, and up to `max_pets` pets.

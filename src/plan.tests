@@ -41,28 +41,11 @@ test "a doubt names the household by its place in the whole file" {
   expect make(region, region.scenarios[0]).doubts == [41]
 }
 
-// The least distance from one place to each other, found by trying every road over and over.
-fn distances(region: Region, from: Int) -> List<Int?> {
-  var best: List<Int?> = region.places.map(_ => none)
-  best[from] = 0
-  for _ in region.places {
-    for number, road in region.roads {
-      if region.scenarios[0].closed_roads.has(number) { continue }
-      for (start, end) in [(road.from, road.to), (road.to, road.from)] {
-        via = (best[start] else continue) + road.meters
-        best[end] = min(best[end] else via, via)
-      }
-    }
-  }
-
-  best
-}
-
 fn check_plan(region: Region, patience: Int = allocate.max_fruitless_searches) {
   plan = make(region, region.scenarios[0], patience)
   audit.check(region, region.scenarios[0], plan)
   for number, household in region.households {
-    from_home = distances(region, household.place)
+    from_home = model.distances(region, region.scenarios[0], household.place)
     outcome = plan.outcomes[number]
     expect (outcome is :cut_off) == region.shelters.all(shelter => from_home[shelter.place] is none)
     if outcome is :placed(stay) {
@@ -75,7 +58,8 @@ fn check_plan(region: Region, patience: Int = allocate.max_fruitless_searches) {
 
 // No two placed households that are alike would travel less in all if they swapped shelters.
 fn check_swaps(region: Region, plan: Plan) {
-  from_shelters = region.shelters.map(shelter => distances(region, shelter.place))
+  from_shelters =
+    region.shelters.map(shelter => model.distances(region, region.scenarios[0], shelter.place))
   for a, first in region.households {
     for b, second in region.households {
       (:placed(stay_a), :placed(stay_b)) = (plan.outcomes[a], plan.outcomes[b]) else continue
@@ -136,7 +120,7 @@ fn check_trips(region: Region) {
   plan = make(region, region.scenarios[0])
   for number, household in region.households {
     :placed(stay) = plan.outcomes[number] else continue
-    from_home = distances(region, household.place)
+    from_home = model.distances(region, region.scenarios[0], household.place)
     var is_wanted = false
     for other, Household { place, people, .. } in region.households {
       if plan.outcomes[other] is not :placed(_) and from_home[place] is not none {

@@ -1,0 +1,126 @@
+// Works out one list of beds and pet spaces to add, which has to serve every scenario. A list has
+// an item for each shelter.
+
+import ./addition
+import ./allocate
+import ./beds { Counts }
+import ./plan { Plan }
+import ./region { Household, Region, Scenario, Shelter }
+import ./routes { RoadMap }
+
+pub fn added_to(region: Region, list: [Counts]) -> Region {
+  var supplied = region
+  for at, extra in list {
+    supplied.shelters[at].capacity = region.shelters[at].capacity.plus(extra)
+  }
+
+  supplied
+}
+
+// Whom a pass serves.
+type Group = with_needs | without_needs
+
+fn Group.has(self, people: Counts) -> Bool { people.has_needs() == (self is :with_needs) }
+
+// All that a pass needs to know of a plan.
+pub type Shortfall {
+  turned_away: List<Int>,
+  guests: List<Counts>,             // Each shelter's people and pets.
+  guests_with_needs: List<Counts>,  // The same, for just the households with needs.
+}
+
+pub fn Shortfall.new(region: Region, made: Plan) -> Shortfall {
+  var turned_away = List<Int>(), guests = nothing(region), guests_with_needs = nothing(region)
+  for number, Household { people, .. } in region.households {
+    match made.outcomes[number] {
+      :cut_off => {}
+      :turned_away(_) => turned_away.push(number)
+      :placed(stay) => {
+        guests[stay.shelter] = guests[stay.shelter].plus(people)
+        if people.has_needs() {
+          guests_with_needs[stay.shelter] = guests_with_needs[stay.shelter].plus(people)
+        }
+      }
+    }
+  }
+
+  Shortfall { turned_away, guests, guests_with_needs }
+}
+
+fn nothing(region: Region) -> List<Counts> { region.shelters.map(_ => Counts {}) }
+
+// `shortfalls` is each scenario's, without supplies.
+pub fn find(region: Region, shortfalls: [Shortfall]) -> List<Counts> {
+  order = List.filled_by(shortfalls.size, at => Int(at)).sorted_by(at => {
+    -shortfalls[at].turned_away.sum(number => region.households[number].people.total())
+  })
+
+  var list = nothing(region)
+
+  // This ends because a shelter only gets more of something while it's short of something, and it
+  // can't be short of what it has enough of for the whole region.
+  loop {
+    if pass(edit list, region, order, :with_needs) { continue }
+    if not pass(edit list, region, order, :without_needs) { return list }
+  }
+}
+
+// Returns whether anything was added.
+fn pass(edit list: List<Counts>, region: Region, order: [Int], group: Group) -> Bool {
+  before = copy list
+  for at in order {
+    scenario = region.scenarios[at]
+    shortfall = Shortfall(region, plan.make(added_to(region, list), scenario))
+    serve(edit list, region, scenario, shortfall, group)
+  }
+
+  list != before
+}
+
+// `shortfall` is the scenario's, with the list so far.
+fn serve(
+  edit list: List<Counts>,
+  region: Region,
+  scenario: Scenario,
+  shortfall: Shortfall,
+  group: Group,
+) {
+  waiting =
+    Set.of(shortfall.turned_away.filter(number => group.has(region.households[number].people)))
+  if waiting.is_empty() { return }
+
+  // Those without needs would give way to those with.
+  var guests = if group is :with_needs {
+    copy shortfall.guests_with_needs
+  } else {
+    copy shortfall.guests
+  }
+
+  roads = RoadMap(region, scenario)
+  for district in roads.districts {
+    queue = district.households.filter(number => waiting.has(number))
+    for number in queue.sorted_by(number => allocate.rank(region.households[number].people)) {
+      Household { place, people, .. } = region.households[number]
+      offers = district.shelters.filter_map(at => {
+        extra = try allowed_addition(region.shelters[at], list[at], guests[at], people)
+        Offer { shelter: at, extra, meters: roads.meters(place, at) }
+      })
+
+      Offer { shelter, extra, .. } = offers.min_by(offer => offer.rank()) else continue
+      list[shelter] = list[shelter].plus(extra)
+      guests[shelter] = guests[shelter].plus(people)
+    }
+  }
+}
+
+// The smallest addition that lets a shelter hold some people too, unless that's over its limit.
+fn allowed_addition(shelter: Shelter, added: Counts, guests: Counts, people: Counts) -> Counts? {
+  extra = addition.smallest(shelter.capacity.plus(added).minus(guests), people)
+  if shelter.max_extra_beds is some(limit) and added.total() + extra.total() > limit { return none }
+  extra
+}
+
+type Offer { shelter: Int, extra: Counts, meters: Int }
+
+// Lower comes first: the smallest, then the nearest, then by the file.
+fn Offer.rank(self) -> (addition.Bulk, Int, Int) { (addition.bulk(@extra), @meters, @shelter) }

@@ -1,0 +1,139 @@
+import random
+import ./drawn
+import ./fixtures { counts, valley }
+import ./model
+
+fn list_for(region: Region) -> List<Counts> {
+  find(region, region.scenarios.map(scenario => Shortfall(region, plan.make(region, scenario))))
+}
+
+// Everyone is in one place. There's a word for each shelter and each household, and a dash is a
+// shelter with nothing.
+fn village(shelters: Str, households: Str, limit: u32? = none) -> Region {
+  Region {
+    ..valley(),
+    shelters: shelters.words().map(name => {
+      Shelter { name, place: 2, capacity: counts(name), max_extra_beds: limit }
+    }),
+    households: households.words().map(name => Household { name, place: 2, people: counts(name) }),
+  }
+}
+
+fn list_of(words: Str) -> List<Counts> { words.words().map(word => counts(word)) }
+
+test "fewer beds come before plainer ones, and plainer ones before fewer pet spaces" {
+  expect list_for(village("b ss", "ssb")) == list_of("- b")
+  expect list_for(village("add b", "ab")) == list_of("- a")
+  expect list_for(village("sdd b", "sbdd")) == list_of("- sdd")
+  expect list_for(village("s sd", "sdd")) == list_of("- d")
+}
+
+test "a household that doesn't fit the limit is passed over, and the next is served" {
+  expect list_for(village("-", "sss ss", limit: 2)) == list_of("ss")
+  expect list_for(village("s", "sddd", limit: 0)) == list_of("ddd")
+}
+
+test "the greatest need is served first, wherever it is in the file" {
+  expect list_for(village("-", "s a p b", limit: 2)) == list_of("pb")
+}
+
+test "an empty region needs nothing" {
+  expect list_for(village("", "s")) == [] and list_for(village("s", "")) == list_of("-")
+}
+
+// The rest is a slow model of the list, from the ticket's words. Only the plans are the program's.
+
+fn beds_in(counts: Counts) -> Int {
+  counts.standard + counts.accessible + counts.powered + counts.both
+}
+
+fn plan_with(take region: Region, list: [Counts], scenario: Int) -> Plan {
+  for at, extra in list {
+    region.shelters[at].capacity = model.sum(region.shelters[at].capacity, extra)
+  }
+
+  plan.make(region, region.scenarios[scenario])
+}
+
+fn turned_away_in(made: Plan) -> List<Int> {
+  List
+    .filled_by(made.outcomes.size, at => Int(at))
+    .filter(at => made.outcomes[at] is :turned_away(_))
+}
+
+// README.md's order of round 1, or of round 3 for those without needs.
+fn turn_of(people: Counts, number: Int) -> (Bool, Bool, Int, Int, Int) {
+  with_needs = people.accessible + people.powered + people.both
+  size = if with_needs > 0 { people.standard } else { -people.standard }
+  (people.both == 0, people.both + people.powered == 0, -with_needs, size, number)
+}
+
+fn model_pass(edit list: List<Counts>, region: Region, order: [Int], for_needs: Bool) -> Bool {
+  var has_added = false
+  for scenario in order {
+    made = plan_with(region, list, scenario)
+    var guests = region.shelters.map(_ => List<Counts>())
+    for number, Household { people, .. } in region.households {
+      if made.outcomes[number] is :placed(stay)
+          and (not for_needs or model.needs_special_bed(people)) {
+        guests[stay.shelter].push(people)
+      }
+    }
+
+    for number in turned_away_in(made).sorted_by(at => turn_of(region.households[at].people, at)) {
+      Household { place, people, .. } = region.households[number]
+      if model.needs_special_bed(people) != for_needs { continue }
+      from_home = model.distances(region, region.scenarios[scenario], place)
+      var choices = List<(List<Int>, Int, Counts)>()
+      for at, shelter in region.shelters {
+        meters = from_home[shelter.place] else continue
+        extra =
+          model.smallest_addition(model.sum(shelter.capacity, list[at]), guests[at] + [people])
+        if shelter.max_extra_beds is some(limit) and beds_in(list[at]) + beds_in(extra) > limit {
+          continue
+        }
+
+        key: List<Int> = [
+          beds_in(extra),
+          extra.both,
+          extra.powered,
+          extra.accessible,
+          extra.pets,
+          meters,
+          at,
+        ]
+        choices.push((key, at, extra))
+      }
+
+      (_, best, extra) = choices.min_by(choice => choice.0) else continue
+      list[best] = model.sum(list[best], extra)
+      guests[best].push(people)
+      has_added = has_added or extra != Counts {}
+    }
+  }
+
+  has_added
+}
+
+fn model_list(region: Region) -> List<Counts> {
+  var list = region.shelters.map(_ => Counts {})
+  people = List.filled_by(region.scenarios.size, scenario => {
+    turned_away_in(plan_with(region, list, scenario))
+      .sum(at => beds_in(region.households[at].people))
+  })
+
+  order = List.filled_by(people.size, at => Int(at)).sorted_by(at => (-people[at], at))
+  loop {
+    while model_pass(edit list, region, order, for_needs: true) {}
+    if not model_pass(edit list, region, order, for_needs: false) { return list }
+  }
+}
+
+test "any small region's list is the model's" (seed: u64) {
+  set_time_limit(120s)
+  var rng = random.new(seed)
+  for _ in 0..10 {
+    region = drawn.for_supplies(drawn.small_region(rng.next()), rng.next())
+    expect list_for(region) == model_list(region)
+  }
+}
