@@ -1,21 +1,27 @@
-// shelters ROADS SHELTERS HOUSEHOLDS SCENARIOS
+// shelters [--supplies] ROADS SHELTERS HOUSEHOLDS SCENARIOS
 //
-// Prints a plan for each scenario, and then a table that compares them. README.md has the formats.
+// Prints a plan for each scenario, and then a table that compares them. With --supplies, it
+// says what to add to the shelters instead. README.md has the formats.
 
 import cli
 import io
 import system
 import ./audit
 import ./input
-import ./plan
-import ./region { Region }
+import ./plan { Plan }
+import ./region { Region, Scenario }
 import ./report
 import ./rules
+import ./supplies { Shortfall }
 
 // A plan is only printed or counted once the audit has passed it, and so it keeps the rules.
 claim before report.write_plan(_, _, printed, _) { audit.check(plan: printed) returned _ }
 
 claim before report.write_plan(area, scenario, printed, _) {
+  rules.are_kept(area, scenario, printed)
+}
+
+claim before report.write_still_unplaced(area, scenario, printed, _) {
   rules.are_kept(area, scenario, printed)
 }
 
@@ -29,6 +35,7 @@ data Options {
   shelters: cli.File,    // CSV: shelter,place,standard,accessible,powered,both,pets
   households: cli.File,  // CSV: household,place,standard,accessible,powered,both,pets
   scenarios: cli.File,   // CSV: scenario,closed_road
+  supplies: Bool,        // say what beds and pet spaces to add, in place of the plans
 }
 
 Options is cli.Cli {
@@ -50,23 +57,54 @@ fn read_region(options: Options) -> Region {
     shelters: io.read_text(options.shelters.path()),
     households: io.read_text(options.households.path()),
     scenarios: io.read_text(options.scenarios.path()),
+    with_limits: options.supplies,
   )
+}
+
+fn audited_plan(region: Region, scenario: Scenario) -> Plan {
+  made = plan.make(region, scenario)
+  audit.check(region, scenario, made) catch fault {
+    panic("a plan broke a rule, which is a bug: {fault.name}")
+  }
+
+  made
 }
 
 fn print_plans(region: Region) {
   io.with_stdout(add => {
     var summary = report.Summary()
     for scenario in region.scenarios {
-      made = plan.make(region, scenario)
-      audit.check(region, scenario, made) catch fault {
-        panic("a plan broke a rule, which is a bug: {fault.name}")
-      }
-
+      made = audited_plan(region, scenario)
       report.write_plan(region, scenario, made, text => add(text))
       summary.add(region, scenario, made)
     }
 
     add(summary.text())
+  })
+}
+
+fn print_supplies(region: Region) {
+  var before = report.Summary(), shortfalls = List<Shortfall>()
+  for scenario in region.scenarios {
+    made = audited_plan(region, scenario)
+    before.add(region, scenario, made)
+    shortfalls.push(Shortfall(region, made))
+  }
+
+  list = supplies.find(region, shortfalls)
+  supplied = supplies.added_to(region, list)
+  var after = report.Summary(), still_unplaced = ""
+  for scenario in region.scenarios {
+    made = audited_plan(supplied, scenario)
+    after.add(supplied, scenario, made)
+    report.write_still_unplaced(supplied, scenario, made, text => still_unplaced.add(text))
+  }
+
+  io.with_stdout(add => {
+    add("{before.text("Without supplies")}\n")
+    add("{report.supplies_text(region, list)}\n")
+    add(after.text("With supplies"))
+    add(still_unplaced)
   })
 }
 
@@ -82,7 +120,7 @@ fn main() -> u8 {
     }
   }
 
-  print_plans(region) catch e {
+  (if options.supplies { print_supplies(region) } else { print_plans(region) }) catch e {
     return io.report(3, "shelters: the output is incomplete: {e}")
   }
 

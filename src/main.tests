@@ -142,12 +142,17 @@ test "any region's files print its plans and their summary" (seed: u64) with sce
 // Expects this output for files that have these rows, with a space between one row and the next.
 fn expect_output(roads: Str, shelters: Str, households: Str, closures: Str, stdout: Str) {
   with_files(() => {
-    write_rows("r", "road,from,to,km", rows_of(roads))
-    write_rows("s", "shelter,place,standard,accessible,powered,both,pets", rows_of(shelters))
-    write_rows("h", "household,place,standard,accessible,powered,both,pets", rows_of(households))
-    write_rows("c", "scenario,closed_road", rows_of(closures))
+    write_files(roads, shelters, households, closures)
     expect run_command("r s h c") == CommandResult { stdout }
   })
+}
+
+fn write_files(roads: Str, shelters: Str, households: Str, closures: Str, more_headings: Str = "") {
+  columns = "place,standard,accessible,powered,both,pets"
+  write_rows("r", "road,from,to,km", rows_of(roads))
+  write_rows("s", "shelter,{columns}{more_headings}", rows_of(shelters))
+  write_rows("h", "household,{columns}", rows_of(households))
+  write_rows("c", "scenario,closed_road", rows_of(closures))
 }
 
 fn rows_of(text: Str) -> List<Text> { text.words().map(row => copy row) }
@@ -399,4 +404,246 @@ test "the note names those that it counts, with needs first and then by the file
     """
 
   expect_output(roads, shelters, households, "calm,", stdout)
+}
+
+const limit_heading = ",max_extra_beds"
+
+// Expects this report for such files. `more_headings` is for the shelters file.
+fn expect_supplies(
+  roads: Str,
+  shelters: Str,
+  households: Str,
+  closures: Str,
+  stdout: Str,
+  more_headings: Str = "",
+) {
+  with_files(() => {
+    write_files(roads, shelters, households, closures, more_headings)
+    expect run_command("--supplies r s h c") == CommandResult { stdout }
+  })
+}
+
+test "one list serves every scenario, and those cut off stay unplaced" with scenarios {
+  stdout = """
+    == Without supplies ==
+    Households (people)  placed  turned away  cut off
+      open                2 (6)        1 (2)    0 (0)
+      flood               1 (4)        2 (4)    0 (0)
+      surge               2 (6)        0 (0)    1 (2)
+
+    == Supplies ==
+    To add    standard  accessible  powered  accessible+powered  pets
+      School         0           0        0                   0     1
+      Hall           0           0        0                   1     0
+    Total            0           0        0                   1     1
+
+    == With supplies ==
+    Households (people)  placed  turned away  cut off
+      open                3 (8)        0 (0)    0 (0)
+      flood               3 (8)        0 (0)    0 (0)
+      surge               2 (6)        0 (0)    1 (2)
+
+    == Still not placed: surge ==
+      Dufour (needs 2 standard; 1 pet) is cut off: no open roads lead from Island to a shelter
+
+    """
+
+  expect_supplies(
+    roads: "Quay,Harbor,Town,1.0 High,Town,Hill,2.0 Bridge,Town,East,1.5 Causeway,Harbor,Island,2.0",
+    shelters: "School,Hill,8,1,0,1,1 Hall,East,4,1,1,0,0",
+    households: "Abara,Harbor,4,0,0,0,1 Chen,East,1,0,0,1,0 Dufour,Island,2,0,0,0,1",
+    closures: "open, flood,Bridge surge,Causeway",
+    stdout: stdout,
+  )
+}
+
+test "those with needs are served first, and then the others" with scenarios {
+  stdout = """
+    == Without supplies ==
+    Households (people)  placed  turned away  cut off
+      flood               2 (2)        2 (2)    0 (0)
+
+    == Supplies ==
+    To add    standard  accessible  powered  accessible+powered  pets
+      Clinic         0           1        0                   0     1
+      Hall           1           0        0                   0     1
+    Total            1           1        0                   0     2
+
+    == With supplies ==
+    Households (people)  placed  turned away  cut off
+      flood               4 (4)        0 (0)    0 (0)
+
+    """
+
+  expect_supplies(
+    roads: "Bridge,West,East,1.0",
+    shelters: "Clinic,West,0,0,0,1,0 Hall,East,0,1,0,0,0",
+    households: "Chen,West,0,0,0,1,1 Farouk,West,0,1,0,0,0 Brandt,East,0,1,0,0,1 Lund,East,1,0,0,0,0",
+    closures: "flood,Bridge",
+    stdout: stdout,
+  )
+}
+
+test "the smallest addition wins, and then the nearest shelter and the file" with scenarios {
+  stdout = """
+    == Without supplies ==
+    Households (people)  placed  turned away  cut off
+      open                0 (0)        2 (5)    0 (0)
+
+    == Supplies ==
+    To add    standard  accessible  powered  accessible+powered  pets
+      Barn           0           0        0                   0     1
+      Chapel         2           0        0                   0     1
+    Total            2           0        0                   0     2
+
+    == With supplies ==
+    Households (people)  placed  turned away  cut off
+      open                2 (5)        0 (0)    0 (0)
+
+    """
+
+  expect_supplies(
+    roads: "Long,Mill,Moor,9.0 Left,Mill,West,4.0 Right,Mill,East,4.0",
+    shelters: "Barn,Moor,3,0,0,0,0 Chapel,West,0,0,0,0,0 Hall,East,0,0,0,0,0",
+    households: "Dufour,Mill,2,0,0,0,1 Abara,Mill,3,0,0,0,1",
+    closures: "open,",
+    stdout: stdout,
+  )
+}
+
+test "the scenario that turns away the most people is served first" with scenarios {
+  stdout = """
+    == Without supplies ==
+    Households (people)  placed  turned away  cut off
+      open                1 (3)        1 (1)    0 (0)
+      flood               1 (1)        1 (3)    0 (0)
+
+    == Supplies ==
+    To add  standard  accessible  powered  accessible+powered  pets
+      Hall         3           0        0                   0     0
+    Total          3           0        0                   0     0
+
+    == With supplies ==
+    Households (people)  placed  turned away  cut off
+      open                2 (4)        0 (0)    0 (0)
+      flood               2 (4)        0 (0)    0 (0)
+
+    """
+
+  expect_supplies(
+    roads: "Bridge,West,East,1.0",
+    shelters: "Chapel,West,3,0,0,0,0 Hall,East,0,0,0,0,0",
+    households: "Lund,West,1,0,0,0,0 Abara,East,3,0,0,0,0",
+    closures: "open, flood,Bridge",
+    stdout: stdout,
+  )
+}
+
+test "no shelter gets more beds than its limit" with scenarios {
+  stdout = """
+    == Without supplies ==
+    Households (people)  placed  turned away  cut off
+      open                2 (3)        2 (2)    0 (0)
+      flood               2 (3)        2 (2)    0 (0)
+
+    == Supplies ==
+    To add  standard  accessible  powered  accessible+powered  pets
+      Hall         0           0        1                   0     0
+    Total          0           0        1                   0     0
+
+    == With supplies ==
+    Households (people)  placed  turned away  cut off
+      open                3 (4)        1 (1)    0 (0)
+      flood               3 (4)        1 (1)    0 (0)
+
+    == Still not placed: open ==
+      Moss (needs 1 standard) fits no shelter that it can reach
+        School lacks beds (1 needed, 0 of 1 left)
+        Hall lacks beds (1 needed, 0 of 3 left)
+
+    == Still not placed: flood ==
+      Moss (needs 1 standard) fits no shelter that it can reach
+        School lacks beds (1 needed, 0 of 1 left)
+
+    """
+
+  expect_supplies(
+    roads: "Bridge,Hill,East,1.0",
+    shelters: "School,Hill,0,0,1,0,0,0 Hall,East,2,0,0,0,0,1",
+    households: "Abara,East,2,0,0,0,0 Lund,Hill,1,0,0,0,0 Moss,Hill,1,0,0,0,0 Ekwueme,East,0,0,1,0,0",
+    closures: "open, flood,Bridge",
+    stdout: stdout,
+    more_headings: limit_heading,
+  )
+}
+
+test "where space runs out, supplies may cost a household its place" with scenarios {
+  stdout = """
+    == Without supplies ==
+    Households (people)  placed  turned away  cut off
+      open                1 (2)        1 (3)    0 (0)
+
+    == Supplies ==
+    To add  standard  accessible  powered  accessible+powered  pets
+      Hall         0           0        0                   1     2
+    Total          0           0        0                   1     2
+
+    == With supplies ==
+    Households (people)  placed  turned away  cut off
+      open                1 (3)        1 (2)    0 (0)
+
+    == Still not placed: open ==
+      Abara (needs 2 standard) fits no shelter that it can reach
+        Hall lacks beds (2 needed, 1 of 4 left)
+
+    """
+
+  expect_supplies(
+    roads: "Lane,Mill,East,1.0",
+    shelters: "Hall,East,3,0,0,0,0,1",
+    households: "Abara,East,2,0,0,0,0 Chen,Mill,2,0,0,1,2",
+    closures: "open,",
+    stdout: stdout,
+    more_headings: limit_heading,
+  )
+}
+
+test "there's nothing to add if nobody is turned away" with scenarios {
+  stdout = """
+    == Without supplies ==
+    Households (people)  placed  turned away  cut off
+      surge               0 (0)        0 (0)    1 (2)
+      open                1 (2)        0 (0)    0 (0)
+
+    == Supplies ==
+    Nothing to add
+
+    == With supplies ==
+    Households (people)  placed  turned away  cut off
+      surge               0 (0)        0 (0)    1 (2)
+      open                1 (2)        0 (0)    0 (0)
+
+    == Still not placed: surge ==
+      Dufour (needs 2 standard; 1 pet) is cut off: no open roads lead from Island to a shelter
+
+    """
+
+  expect_supplies(
+    roads: "Causeway,Harbor,Island,2.0",
+    shelters: "Hall,Harbor,2,0,0,0,1",
+    households: "Dufour,Island,2,0,0,0,1",
+    closures: "surge,Causeway open,",
+    stdout: stdout,
+  )
+}
+
+test "an empty limit is refused, but only with --supplies" with scenarios {
+  with_files(() => {
+    households = "Abara,East,2,0,0,0,0 Chen,Mill,2,0,0,1,2"
+    write_files("Lane,Mill,East,1.0", "Hall,East,3,0,0,0,0,", households, "open,", limit_heading)
+    message = `"max_extra_beds" must be a whole number from 0 to 4294967295, not ""`
+    expect run_command("--supplies r s h c")
+      == CommandResult { exit_code: 1, stderr: "shelters: s: line 2: {message}\n" }
+    expect run_command("r s h c").exit_code == 0
+  })
 }

@@ -26,6 +26,8 @@ pub data Plan {
   doubts: List<Int> = [],   // The unplaced households that a longer search might have placed.
 }
 
+pub fn Plan.leaves_anyone_out(self) -> Bool { @outcomes.any(outcome => outcome is not :placed(_)) }
+
 // Only tests pass `patience`, which is for `allocate.solve`.
 pub fn make(
   region: Region,

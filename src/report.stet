@@ -1,4 +1,4 @@
-// Writes plans for the planner to read.
+// Writes plans and supplies for the planner to read.
 
 import unicode
 import ./beds { Bedding, Counts, Resource }
@@ -18,7 +18,23 @@ pub fn write_plan<E>(region: Region, scenario: Scenario, plan: Plan, add: fn(Str
     if plan.outcomes[number] is :placed(stay) { add(stay_text(region, household, stay)) }
   }
 
-  if plan.outcomes.any(outcome => outcome is not :placed(_)) { add("\nNot placed\n") }
+  if plan.leaves_anyone_out() { add("\nNot placed\n") }
+  write_unplaced(region, plan, add)
+  add("\n{left_table(region, plan)}\n")
+}
+
+// Writes nothing if everyone has a place.
+pub fn write_still_unplaced<E>(
+  region: Region,
+  scenario: Scenario,
+  plan: Plan,
+  add: fn(Str) fails E,
+) {
+  if plan.leaves_anyone_out() { add("\n== Still not placed: {scenario.name} ==\n") }
+  write_unplaced(region, plan, add)
+}
+
+fn write_unplaced<E>(region: Region, plan: Plan, add: fn(Str) fails E) {
   for number, household in region.households {
     match plan.outcomes[number] {
       :placed(_) => {}
@@ -28,7 +44,6 @@ pub fn write_plan<E>(region: Region, scenario: Scenario, plan: Plan, add: fn(Str
   }
 
   if not plan.doubts.is_empty() { add(doubts_text(region, plan.doubts)) }
-  add("\n{left_table(region, plan)}\n")
 }
 
 fn stay_text(region: Region, household: Household, stay: Stay) -> Text {
@@ -122,10 +137,7 @@ table resource_text(resource: Resource) -> Str {
 }
 
 fn left_table(region: Region, plan: Plan) -> Text {
-  var rows: List<List<Text>> = [
-    ["Capacity left", "standard", "accessible", "powered", "accessible+powered", "pets"],
-  ]
-
+  var rows = List<List<Text>>()
   for number, shelter in region.shelters {
     left = plan.left[number]
     rows.push([
@@ -138,7 +150,33 @@ fn left_table(region: Region, plan: Plan) -> Text {
     ])
   }
 
-  unicode.format_table(rows, [:left, :right, :right, :right, :right, :right])
+  counts_table("Capacity left", rows)
+}
+
+// `list` has an item for each shelter.
+pub fn supplies_text(region: Region, list: [Counts]) -> Text {
+  var rows = List<List<Text>>(), total = Counts {}
+  for number, extra in list {
+    if extra != Counts {} {
+      rows.push(supplies_row("  {region.shelters[number].name}", extra))
+    }
+
+    total = total.plus(extra)
+  }
+
+  if rows.is_empty() { return "== Supplies ==\nNothing to add\n" }
+  rows.push(supplies_row("Total", total))
+  "== Supplies ==\n{counts_table("To add", rows)}"
+}
+
+fn supplies_row(name: Str, extra: Counts) -> List<Text> {
+  Counts { standard, accessible, powered, both, pets } = extra
+  [name, "{standard}", "{accessible}", "{powered}", "{both}", "{pets}"]
+}
+
+fn counts_table(title: Str, rows: [List<Text>]) -> Text {
+  header: List<Text> = [title, "standard", "accessible", "powered", "accessible+powered", "pets"]
+  unicode.format_table([header] + rows, [:left, :right, :right, :right, :right, :right])
 }
 
 // A table that compares the scenarios.
@@ -170,6 +208,6 @@ fn Tally.add(edit self, household: Household) {
 
 fn Tally.text(self) -> Text { "{@households} ({@people})" }
 
-pub fn Summary.text(self) -> Text {
-  "== Summary ==\n{unicode.format_table(@rows, [:left, :right, :right, :right])}"
+pub fn Summary.text(self, title: Str = "Summary") -> Text {
+  "== {title} ==\n{unicode.format_table(@rows, [:left, :right, :right, :right])}"
 }

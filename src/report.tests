@@ -82,3 +82,22 @@ test "any plan's text reads back as that plan" (seed: u64, scale: u16) {
   printed.expect_plan(region.scenarios[0], made)
   expect printed.is_done()
 }
+
+test "those still unplaced are followed by any note" {
+  region = valley()
+  var text = "", doubtful = plan.make(region, region.scenarios[1])
+  doubtful.doubts = [1]
+  write_still_unplaced(region, region.scenarios[1], doubtful, s => text.add(s))
+  expect text == """
+
+    == Still not placed: calm ==
+      Bell (needs 1 accessible; 1 pet) fits no shelter that it can reach
+        Pier lacks accessible beds (1 needed, it has none) and pet spaces (1 needed, it has none)
+        Hall lacks pet spaces (1 needed, it has none)
+
+    Note: not every way of moving households between shelters was tried, so more might fit.
+    That affects 1 of the unplaced households, 1 with special needs.
+      Bell (needs 1 accessible; 1 pet)
+
+    """
+}
