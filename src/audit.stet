@@ -20,6 +20,7 @@ pub type Fault =
   | special_bed_withheld
   | needless_loan
   | wrong_note
+  | supplies_overlooked
 
 pub fn check(region: Region, scenario: Scenario, plan: Plan) {
   claim if succeeds { rules.are_kept(region, scenario, plan) }
@@ -49,6 +50,42 @@ pub fn check(region: Region, scenario: Scenario, plan: Plan) {
       fail Fault.wrong_reason
     }
   }
+}
+
+// Rule 11. `supplied` is a region that has had `list` added.
+pub fn check_supplies(supplied: Region, list: [Counts], scenario: Scenario, plan: Plan) {
+  require list.size == supplied.shelters.size
+  claim if succeeds { rules.only_limits_turn_away(supplied, list, scenario, plan) }
+
+  ledger = Ledger(supplied, plan)
+  reachable = Reachable(supplied, scenario)
+  for number, household in supplied.households {
+    if plan.outcomes[number] is not :turned_away(_) { continue }
+    if not reachable.from(household.place)
+        .all(at => is_past_limit(supplied, list, plan, ledger, household.people, at)) {
+      fail Fault.supplies_overlooked
+    }
+  }
+}
+
+fn is_past_limit(
+  supplied: Region,
+  list: [Counts],
+  plan: Plan,
+  ledger: Ledger,
+  people: Counts,
+  at: Int,
+) -> Bool {
+  proved require ledger.adds_up(supplied, plan.outcomes)
+  claim if result {
+    rules.is_past_limit(people, supplied.shelters[at], list[at], plan.outcomes, at)
+  }
+
+  limit = supplied.shelters[at].max_extra_beds else return false
+  room = if people.has_needs() { ledger.room_for_needs[at] } else { ledger.room[at] }
+  not Counts { ..room, both: room.both + limit - list[at].total(), pets: people.pets }.can_hold(
+    people
+  )
 }
 
 fn check_stays(region: Region, scenario: Scenario, plan: Plan) {

@@ -137,3 +137,32 @@ test "a reason that blames a lent bed is caught" {
   expect check_picture("s{bed}", "ss {bed}d", "0-", blames_loans: true) fails :wrong_reason
   check_picture("s{bed}", "ss {bed}d", "0-")
 }
+
+// Checks a plan for one shelter, which has had `added` added, and a word for each household.
+fn check_hall(capacity: Str, added: Str, limit: u32?, households: Str) {
+  var region = valley()
+  region.shelters = [
+    Shelter { name: "Hall", place: 2, capacity: counts(capacity + added), max_extra_beds: limit },
+  ]
+  region.households =
+    households.words().map(name => Household { name, place: 2, people: counts(name) })
+  check_supplies(
+    region,
+    [counts(added)],
+    region.scenarios[0],
+    plan.make(region, region.scenarios[0]),
+  )
+}
+
+test "a household that supplies could house is caught" {
+  expect check_hall("s", "", none, "ss") fails :supplies_overlooked
+  expect check_hall("s", "s", 2, "ssb") fails :supplies_overlooked
+  expect check_hall("s", "", 0, "sd") fails :supplies_overlooked
+  expect check_hall("ss", "", 1, "ss ssb") fails :supplies_overlooked
+}
+
+test "one that only the limit keeps out passes" {
+  check_hall("s", "s", 1, "ssb")
+  check_hall("sss", "", 1, "bb")
+  check_hall("ss", "", 1, "ss ss")
+}

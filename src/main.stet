@@ -29,6 +29,13 @@ claim before report.Summary.add(_, area, scenario, counted) {
   rules.are_kept(area, scenario, counted)
 }
 
+// The same goes for the rules about supplies.
+claim before report.supplies_text(area, list) { rules.keeps_limits(area, list) }
+
+claim before report.write_still_unplaced(_, _, printed, _) {
+  audit.check_supplies(plan: printed) returned _
+}
+
 // Assigns whole households to the shelters that they can reach, in each road-closure scenario.
 data Options {
   roads: cli.File,       // CSV: road,from,to,km
@@ -96,6 +103,10 @@ fn print_supplies(region: Region) {
   var after = report.Summary(), still_unplaced = ""
   for scenario in region.scenarios {
     made = audited_plan(supplied, scenario)
+    audit.check_supplies(supplied, list, scenario, made) catch fault {
+      panic("the supplies broke a rule, which is a bug: {fault.name}")
+    }
+
     after.add(supplied, scenario, made)
     report.write_still_unplaced(supplied, scenario, made, text => still_unplaced.add(text))
   }

@@ -2,7 +2,7 @@
 
 import ./beds { Bedding, Counts, Resource }
 import ./plan { Outcome, Plan, Refusal }
-import ./region { Household, Region, Scenario }
+import ./region { Household, Region, Scenario, Shelter }
 import ./routes { Route }
 
 pub spec fn are_kept(region: Region, scenario: Scenario, plan: Plan) -> Bool {
@@ -149,6 +149,48 @@ pub spec fn is_true(refusal: Refusal, people: Counts, region: Region, plan: Plan
 pub spec fn doubts_were_turned_away(plan: Plan) -> Bool {
   routes.has_no_repeats(plan.doubts)
     and every number in plan.doubts { plan.outcomes.get(number) is some(:turned_away(_)) }
+}
+
+// Rule 11, of a plan for a region that has had `list` added.
+pub spec fn only_limits_turn_away(
+  supplied: Region,
+  list: [Counts],
+  scenario: Scenario,
+  plan: Plan,
+) -> Bool {
+  list.size == supplied.shelters.size and every number, household in supplied.households {
+    every at, shelter in supplied.shelters {
+      if is_refused_by(supplied, scenario, plan, number, at) {
+        is_past_limit(household.people, shelter, list[at], plan.outcomes, at)
+      }
+    }
+  }
+}
+
+// The shelter couldn't take these people too, even with any pet spaces and with the best beds in
+// all the space that it has left. If they have needs, that's so even if all those without left.
+pub spec fn is_past_limit(
+  people: Counts,
+  shelter: Shelter,
+  added: Counts,
+  outcomes: [Outcome],
+  at: Int,
+) -> Bool {
+  limit = shelter.max_extra_beds else return false
+  rivals: Measure = if people.units(:special) > 0 { :needed_with_needs } else { :needed }
+  any resource in Resource.all {
+    resource != :pet_space
+      and total(outcomes, at, rivals, resource) + people.units(resource)
+        > shelter.capacity.units(resource) + limit - added.units(:any_bed)
+  }
+}
+
+// Rule 12. Nor does the list take anything away.
+pub spec fn keeps_limits(region: Region, list: [Counts]) -> Bool {
+  list.size == region.shelters.size and every at, extra in list {
+    extra.is_real()
+      and if region.shelters[at].max_extra_beds is some(limit) { extra.units(:any_bed) <= limit }
+  }
 }
 
 // Whether any route at all leads from a place to a shelter.

@@ -7,6 +7,7 @@ import ./beds { Counts }
 import ./plan { Plan }
 import ./region { Household, Region, Scenario, Shelter }
 import ./routes { RoadMap }
+import ./rules
 
 pub fn added_to(region: Region, list: [Counts]) -> Region {
   var supplied = region
@@ -51,6 +52,8 @@ fn nothing(region: Region) -> List<Counts> { region.shelters.map(_ => Counts {})
 
 // `shortfalls` is each scenario's, without supplies.
 pub fn find(region: Region, shortfalls: [Shortfall]) -> List<Counts> {
+  claim rules.keeps_limits(region, result)
+
   order = List.filled_by(shortfalls.size, at => Int(at)).sorted_by(at => {
     -shortfalls[at].turned_away.sum(number => region.households[number].people.total())
   })

@@ -1,4 +1,5 @@
 import random
+import ./audit
 import ./drawn
 import ./fixtures { counts, valley }
 import ./model
@@ -39,6 +40,22 @@ test "the greatest need is served first, wherever it is in the file" {
 
 test "an empty region needs nothing" {
   expect list_for(village("", "s")) == [] and list_for(village("s", "")) == list_of("-")
+}
+
+fn check_supplies(region: Region) {
+  list = list_for(region)
+  supplied = added_to(region, list)
+  for scenario in region.scenarios {
+    made = plan.make(supplied, scenario)
+    audit.check(supplied, scenario, made)
+    audit.check_supplies(supplied, list, scenario, made)
+  }
+}
+
+test "with its list added, any region's plans pass the audit" (seed: u64) {
+  set_time_limit(120s)
+  region = each(drawn.small_region(seed), drawn.uniform_region(seed), drawn.crowded_region(seed))
+  check_supplies(drawn.for_supplies(region, seed))
 }
 
 // The rest is a slow model of the list, from the ticket's words. Only the plans are the program's.
