@@ -1,6 +1,7 @@
 import server/scenarios { CommandResult, run_command, write_file }
 import ./beds { Counts }
 import ./drawn
+import ./model
 import ./reader { Reader }
 import ./region { Road, Scenario }
 
@@ -99,11 +100,13 @@ fn write_region(region: Region) {
     "{road.name},{places[road.from]},{places[road.to]},{F64(road.meters) / 1000.0}"
   }))
 
+  has_limits = region.shelters.any(shelter => shelter.max_extra_beds is not none)
   write_rows(
     "s",
-    "shelter,place,standard,accessible,powered,both,pets",
+    "shelter,place,standard,accessible,powered,both,pets{if has_limits { limit_heading } else { "" }}",
     region.shelters.map(shelter => {
-      row_of(shelter.name, places[shelter.place], shelter.capacity)
+      limit = if shelter.max_extra_beds is some(beds) { ",{beds}" } else { "" }
+      row_of(shelter.name, places[shelter.place], shelter.capacity) + limit
     }),
   )
 
@@ -645,5 +648,45 @@ test "an empty limit is refused, but only with --supplies" with scenarios {
     expect run_command("--supplies r s h c")
       == CommandResult { exit_code: 1, stderr: "shelters: s: line 2: {message}\n" }
     expect run_command("r s h c").exit_code == 0
+  })
+}
+
+// Returns the text between two marks, or none if the first isn't there.
+fn between(text: Str, start: Str, end: Str) -> Text? {
+  (try text.cut_text(start).1).cut_text(end).0
+}
+
+fn summary_of(plans: Str) -> Text {
+  plans.cut_text("== Summary ==\n").1 else panic("plans end with a summary")
+}
+
+test "adding the list to the shelters file gives what the report shows" (seed: u64) with scenarios {
+  region = drawn.for_supplies(region_for_files(seed), seed)
+  with_files(() => {
+    write_region(region)
+    before = run_command("r s h c").stdout
+    run = run_command("--supplies r s h c")
+    table_text = between(run.stdout, "\n\n", "\n== With supplies ==") else panic("there's no list")
+
+    var supplied = copy region, printed = Reader(region, table_text)
+    for at, extra in printed.supplies() {
+      edit shelter = supplied.shelters[at]
+      shelter.capacity = model.sum(shelter.capacity, extra)
+      if shelter.max_extra_beds is some(limit) { expect extra.total() <= limit }
+    }
+
+    expect printed.is_done()
+    write_region(supplied)
+    after = run_command("r s h c").stdout
+    var stdout = "== Without supplies ==\n{summary_of(before)}\n{table_text}\n"
+    stdout.add("== With supplies ==\n{summary_of(after)}")
+    for Scenario { name, .. } in region.scenarios {
+      one_plan = between(after, "== {name} ==", "\nCapacity left") else panic("a plan is missing")
+      if one_plan.cut_text("\nNot placed\n").1 is some(entries) {
+        stdout.add("\n== Still not placed: {name} ==\n{entries}")
+      }
+    }
+
+    expect run == CommandResult { stdout }
   })
 }

@@ -176,6 +176,32 @@ fn every_other(row: [Int]) -> Counts {
   Counts { standard: row[0], accessible: row[2], powered: row[4], both: row[6], pets: row[8] }
 }
 
+// Reads the lines of a table of supplies, and returns what each shelter gets.
+pub fn Reader.supplies(edit self) -> List<Counts> {
+  var list = @region.shelters.map(_ => Counts {}), total = Counts {}
+  expect @line() == "== Supplies =="
+  header = @line()
+  if header == "Nothing to add" { return list }
+
+  expect header == "To add standard accessible powered accessible+powered pets"
+  loop {
+    cells = read(@line(), "* * * * * *")
+    [standard, accessible, powered, both, pets] =
+      cells[1..].map(cell => number(cell)) else panic("there are five")
+    extra = Counts { standard, accessible, powered, both, pets }
+    expect extra != Counts {}
+    if cells[0] == "Total" {
+      expect extra == total
+      return list
+    }
+
+    at = shelter_named(@region, cells[0])
+    expect list[at..].all(later => later == Counts {})
+    list[at] = extra
+    total = model.sum(total, extra)
+  }
+}
+
 // Expects a summary of these plans, one for each of the region's scenarios.
 pub fn Reader.expect_summary(edit self, plans: [Plan]) {
   expect @line() == "== Summary =="
