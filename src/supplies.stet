@@ -25,6 +25,7 @@ fn Group.has(self, people: Counts) -> Bool { people.has_needs() == (self is :wit
 
 // All that a pass needs to know of a plan.
 pub type Shortfall {
+  capacities: List<Counts>,  // The shelters as they were for the plan.
   turned_away: List<Int>,
   guests: List<Counts>,             // Each shelter's people and pets.
   guests_with_needs: List<Counts>,  // The same, for just the households with needs.
@@ -45,13 +46,17 @@ pub fn Shortfall.new(region: Region, made: Plan) -> Shortfall {
     }
   }
 
-  Shortfall { turned_away, guests, guests_with_needs }
+  Shortfall { capacities: capacities_of(region), turned_away, guests, guests_with_needs }
+}
+
+fn capacities_of(region: Region) -> List<Counts> {
+  region.shelters.map(shelter => shelter.capacity)
 }
 
 fn nothing(region: Region) -> List<Counts> { region.shelters.map(_ => Counts {}) }
 
 // `shortfalls` is each scenario's, without supplies.
-pub fn find(region: Region, shortfalls: [Shortfall]) -> List<Counts> {
+pub fn find(region: Region, take shortfalls: List<Shortfall>) -> List<Counts> {
   claim rules.keeps_limits(region, result)
 
   order = List.filled_by(shortfalls.size, at => Int(at)).sorted_by(at => {
@@ -63,18 +68,30 @@ pub fn find(region: Region, shortfalls: [Shortfall]) -> List<Counts> {
   // This ends because a shelter only gets more of something while it's short of something, and it
   // can't be short of what it has enough of for the whole region.
   loop {
-    if pass(edit list, region, order, :with_needs) { continue }
-    if not pass(edit list, region, order, :without_needs) { return list }
+    if pass(edit list, edit shortfalls, region, order, :with_needs) { continue }
+    if not pass(edit list, edit shortfalls, region, order, :without_needs) { return list }
   }
 }
 
-// Returns whether anything was added.
-fn pass(edit list: List<Counts>, region: Region, order: [Int], group: Group) -> Bool {
+// `latest` is each scenario's latest shortfall. Returns whether anything was added.
+fn pass(
+  edit list: List<Counts>,
+  edit latest: List<Shortfall>,
+  region: Region,
+  order: [Int],
+  group: Group,
+) -> Bool {
   before = copy list
   for at in order {
     scenario = region.scenarios[at]
-    shortfall = Shortfall(region, plan.make(added_to(region, list), scenario))
-    serve(edit list, region, scenario, shortfall, group)
+    supplied = added_to(region, list)
+
+    // The same shelters always give the same plan, and a city's takes seconds.
+    if latest[at].capacities != capacities_of(supplied) {
+      latest[at] = Shortfall(supplied, plan.make(supplied, scenario))
+    }
+
+    serve(edit list, region, scenario, latest[at], group)
   }
 
   list != before
