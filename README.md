@@ -2,7 +2,8 @@
 
 Assigns whole households to the emergency shelters that they can reach when roads close. For each
 closure scenario it prints every household's shelter, beds and route, why anyone is unplaced, and
-the capacity left. A last table compares the scenarios.
+the capacity left. A last table compares the scenarios. With `--supplies`, it says
+[what to add](#what-supplies-to-add) to house those who are turned away.
 
     stet build -o tmp/shelters
     tmp/shelters example/roads.csv example/shelters.csv example/households.csv example/scenarios.csv
@@ -58,6 +59,41 @@ Two placed households that are alike, in all five counts, then swap shelters if 
 sum of their trips, and go on to any nearer shelter with room. Living near a shelter doesn't change
 a household's rank.
 
+## What supplies to add
+    tmp/shelters --supplies example/roads.csv example/shelters.csv example/households.csv example/scenarios.csv
+
+In place of the plans, that prints one list of beds and pet spaces to add, which serves every
+scenario. No file is changed.
+
+    == Supplies ==
+    To add           standard  accessible  powered  accessible+powered  pets
+      Eastbank Hall         0           0        0                   1     0
+    Total                   0           0        0                   1     0
+
+The summary is printed before the list, and again after it with the list added. Last come those who
+still have no place in each scenario, with their reasons. To see the full plans, add the list to the
+shelters file and run without the option.
+
+The shelters file may have a column `max_extra_beds`, which is how many more beds of all kinds
+together each shelter has space for. It's read only with `--supplies`, and every row then needs a
+count. Without the column there's no limit, so check how its heading is spelled. Pet spaces are
+never limited. With the list added, a household is only turned away if every shelter that it can
+reach would need more beds than its limit allows. Supplies can't help those who are cut off.
+
+**A smaller list may exist,** since it's built one household at a time:
+- Scenarios are taken by how many people they turn away without supplies, most first, and then by
+  the file. A pass plans each in turn with the list so far, and serves households that it turns away.
+- Passes serve those with special needs, in the order of round 1, until a pass adds nothing. Then
+  one serves the others, in the order of round 3. If that adds anything, the passes start over.
+- A household gets the smallest addition that lets a shelter in its reach hold it, within that
+  shelter's limit. Beds may be dealt out afresh or lent, but nobody changes shelter until the next
+  plan. Smallest means the fewest beds, then the fewest that are both, powered and accessible, and
+  then the fewest pet spaces. Ties go to the nearest shelter, and then by the file.
+
+Households without needs give way to those with needs, and small ones to large ones. So where space
+runs out, supplies can cost a household its place, and more households may be turned away than
+before.
+
 ## What's proved, checked and tested
 The proofs are about runs that finish. None says that the program ends, or that it never stops with
 an error. They start from the region that was read, and end at the plan that's handed to the printer.
@@ -79,6 +115,12 @@ an error. They start from the region that was read, and end at the plan that's h
   it wouldn't fit even if every special bed held by someone without needs were handed back. That it's
   offered every shelter that it can reach is left to the audit.
 
+**Proved of the supplies:**
+- The list that's handed to the printer gives no shelter more beds than its limit, and takes nothing
+  away.
+- Given the room that a shelter has, the addition for a household is enough, and no smaller one is.
+  Working out that room, and choosing among the shelters, are only tested.
+
 **Checked on every plan** by an audit that's separate from the search. If a check fails, the program
 stops. It's proved that a plan is only printed or counted in the summary if these hold, as
 [src/rules.stet](src/rules.stet) states them:
@@ -91,6 +133,11 @@ stops. It's proved that a plan is only printed or counted in the summary if thes
   special bed is only named if the lent ones wouldn't be enough either.
 - Each household that the note is about was turned away, and is counted once. That the printed names
   and counts are those households' is only tested.
+
+With `--supplies`, the plans behind both summaries get that audit. Those with the list added get one
+more check, which is proved to pass only if this holds:
+- No shelter in reach of a household that's turned away could take it, with any pet spaces and any
+  beds that its limit still allows. If it has needs, that's so even if all those without needs left.
 
 The audit also checks these, but those checks are only tested:
 - A household that's turned away can reach each shelter that its reason lists.
@@ -111,7 +158,15 @@ The audit also checks these, but those checks are only tested:
   districts that are made to have room for everyone.
 - That routes are the shortest, that a household gets the nearest shelter with room, and that a
   reason names all that's lacking. Also that a swap which saves nothing isn't made.
+- The order in which supplies are given, which is compared with a model that tries every addition.
+- That adding the printed list to the shelters file gives just what the report shows with supplies.
+  A script also does that for a county of 3,000 households.
 
 A city of 100,000 households, 200 shelters and 90,000 junctions takes 5 to 6 seconds a scenario,
 in 650 MB. Memory grows with shelters times junctions. The search's worst case is a crowd of
 households that all differ, where 2,000 of them and 200 shelters take about 45 seconds.
+
+`--supplies` plans each scenario several times. For that city, with three scenarios, it takes about
+3 minutes in the same memory. With room for only 10 more beds in each shelter it takes 2 minutes and
+750 MB. A county of 3,000 households usually takes under a second, and the slowest of 400 that were
+tried took 5 seconds.
