@@ -169,4 +169,5 @@ households that all differ, where 2,000 of them and 200 shelters take about 45 s
 `--supplies` plans each scenario several times. For that city, with three scenarios, it takes about
 3 minutes in the same memory. With room for only 10 more beds in each shelter it takes 2 minutes and
 750 MB. A county of 3,000 households usually takes under a second, and the slowest of 400 that were
-tried took 5 seconds.
+tried took 5 seconds. The search's worst case is slow here too: a crowd of 200 that all differ takes
+about nine times as long as its plan does.
