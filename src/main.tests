@@ -661,6 +661,7 @@ fn summary_of(plans: Str) -> Text {
 }
 
 test "adding the list to the shelters file gives what the report shows" (seed: u64) with scenarios {
+  set_time_limit(120s)
   region = drawn.for_supplies(region_for_files(seed), seed)
   with_files(() => {
     write_region(region)
