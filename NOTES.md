@@ -1,9 +1,13 @@
 # Notes
 
-## Open question
-- Should a shelters file take counts above 4,294,967,295? Households that add up to more can get a
-  supplies list that takes a count past that. The list is printed, since rule 11 calls for it, but a
-  file with it added is refused, so rule 10 can't be tried there.
+## Open questions
+The ticket for `--pack` clashes with two rules below. Where it does, the rule is kept.
+- What should a shelter get if whole packs would take it past `max_extra_beds` (rule 12)? For now,
+  its standard beds are rounded up only as far as the limit, so that row isn't whole packs. It takes
+  as many packs as the row did before rounding, and shows the cots that there's space for.
+- May the list grow after it's rounded? Spare cots can change a plan so that it turns away someone
+  whom supplies could house (rule 11). For now, the passes then go on, and the list is rounded
+  again. So it can have more pet spaces, special beds or packs than rounding alone would give.
 
 ## Rules that always hold
 1. A household stays together, pets included, in one shelter, and each person has a bed that meets
@@ -19,10 +23,14 @@
 8. A swap changes neither who has a place nor what any shelter has left.
 9. The note names exactly the households that it counts, and each of them was turned away.
 10. Adding the supplies list to the shelters file, and running without `--supplies`, gives exactly
-    the outcomes that the report shows with supplies. Those plans keep rules 1 to 9.
+    the outcomes that the report shows with supplies. Those plans keep rules 1 to 9. A list that
+    takes a count past 4,294,967,295 is still printed, though a file can't hold it.
 11. With the list added, nobody is turned away in any scenario, unless every shelter that they can
     reach would need more beds than its limit allows.
 12. No shelter gets more beds than its limit.
+13. With `--pack`, each shelter's standard beds to add are whole packs, unless it's at its limit.
+14. `--pack` never gives a shelter less of anything than it gets without the option, and `--pack 1`
+    changes nothing.
 
 ## Other rules that a user would notice
 - A special bed may be lent while someone who needs one is unplaced for another reason, such as a
