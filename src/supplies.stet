@@ -55,8 +55,11 @@ fn capacities_of(region: Region) -> List<Counts> {
 
 fn nothing(region: Region) -> List<Counts> { region.shelters.map(_ => Counts {}) }
 
+// How many standard beds come in a pack.
+pub type Pack = Int where 1 <= it <= 1000
+
 // `shortfalls` is each scenario's, without supplies.
-pub fn find(region: Region, take shortfalls: List<Shortfall>) -> List<Counts> {
+pub fn find(region: Region, take shortfalls: List<Shortfall>, pack: Pack = 1) -> List<Counts> {
   claim rules.keeps_limits(region, result)
 
   order = List.filled_by(shortfalls.size, at => Int(at)).sorted_by(at => {
@@ -64,12 +67,32 @@ pub fn find(region: Region, take shortfalls: List<Shortfall>) -> List<Counts> {
   })
 
   var list = nothing(region)
+  serve_all(edit list, edit shortfalls, region, order)
+  _ = round_up(edit list, region, pack)
+  list
+}
 
+// Returns whether anything was added.
+fn round_up(edit list: List<Counts>, region: Region, pack: Pack) -> Bool {
+  before = copy list
+  for at, shelter in region.shelters { list[at] = rounded(list[at], shelter, pack) }
+  list != before
+}
+
+// Fills the last pack of standard beds, as far as the shelter's limit allows.
+fn rounded(extra: Counts, shelter: Shelter, pack: Pack) -> Counts {
+  whole_packs = extra.standard.round_up(pack)
+  limit = shelter.max_extra_beds else return Counts { ..extra, standard: whole_packs }
+  Counts { ..extra, standard: min(whole_packs, limit - extra.special()) }
+}
+
+// Makes passes until they add nothing.
+fn serve_all(edit list: List<Counts>, edit latest: List<Shortfall>, region: Region, order: [Int]) {
   // This ends because a shelter only gets more of something while it's short of something, and it
   // can't be short of what it has enough of for the whole region.
   loop {
-    if pass(edit list, edit shortfalls, region, order, :with_needs) { continue }
-    if not pass(edit list, edit shortfalls, region, order, :without_needs) { return list }
+    if pass(edit list, edit latest, region, order, :with_needs) { continue }
+    if not pass(edit list, edit latest, region, order, :without_needs) { return }
   }
 }
 

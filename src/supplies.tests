@@ -4,8 +4,9 @@ import ./drawn
 import ./fixtures { counts, valley }
 import ./model
 
-fn list_for(region: Region) -> List<Counts> {
-  find(region, region.scenarios.map(scenario => Shortfall(region, plan.make(region, scenario))))
+fn list_for(region: Region, pack: Pack = 1) -> List<Counts> {
+  shortfalls = region.scenarios.map(scenario => Shortfall(region, plan.make(region, scenario)))
+  find(region, shortfalls, pack)
 }
 
 // Everyone is in one place. There's a word for each shelter and each household, and a dash is a
@@ -40,6 +41,19 @@ test "the greatest need is served first, wherever it is in the file" {
 
 test "an empty region needs nothing" {
   expect list_for(village("", "s")) == [] and list_for(village("s", "")) == list_of("-")
+}
+
+test "only standard beds are rounded up, and whole packs or none stay as they are" {
+  expect list_for(village("- -", "ssssapbd"), pack: 3) == list_of("ssssssapbd -")
+  expect list_for(village("-", "sss"), pack: 3) == list_of("sss")
+  expect list_for(village("s", "sad"), pack: 3) == list_of("ad")
+}
+
+test "rounding stops at the limit, which counts special beds but not pet spaces" {
+  expect list_for(village("-", "ssad", limit: 6), pack: 4) == list_of("ssssad")
+  expect list_for(village("-", "ssad", limit: 5), pack: 4) == list_of("ssssad")
+  expect list_for(village("-", "ssad", limit: 4), pack: 4) == list_of("sssad")
+  expect list_for(village("-", "ssad", limit: 3), pack: 4) == list_of("ssad")
 }
 
 fn check_supplies(region: Region) {
