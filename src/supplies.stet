@@ -68,8 +68,21 @@ pub fn find(region: Region, take shortfalls: List<Shortfall>, pack: Pack = 1) ->
 
   var list = nothing(region)
   serve_all(edit list, edit shortfalls, region, order)
-  _ = round_up(edit list, region, pack)
+  fill_packs(edit list, edit shortfalls, region, order, pack)
   list
+}
+
+// More beds don't always house more households. Spare cots may let in one that takes the place of
+// others, so anyone whom the rounded list turns away is served too (rule 11).
+fn fill_packs(
+  edit list: List<Counts>,
+  edit latest: List<Shortfall>,
+  region: Region,
+  order: [Int],
+  pack: Pack,
+) {
+  // This ends because there's only more to round if the passes have added something.
+  while round_up(edit list, region, pack) { serve_all(edit list, edit latest, region, order) }
 }
 
 // Returns whether anything was added.

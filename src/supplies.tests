@@ -56,8 +56,29 @@ test "rounding stops at the limit, which counts special beds but not pet spaces"
   expect list_for(village("-", "ssad", limit: 3), pack: 4) == list_of("ssad")
 }
 
-fn check_supplies(region: Region) {
-  list = list_for(region)
+test "those who lose their place to spare cots are served, in whole packs" {
+  // The spare cot lets in the three, who take the beds of two who live alone.
+  region = village("s b", "s s sss s", limit: 2)
+  expect list_for(region) == list_of("s -")
+  expect list_for(region, pack: 2) == list_of("ss ss")
+}
+
+test "what's added after rounding is rounded too" {
+  // The five take the beds of both couples, and the limit lets one couple have one more cot.
+  region = village("sss s", "sssss ss ss", limit: 2)
+  expect list_for(region) == list_of("s -")
+  expect list_for(region, pack: 2) == list_of("ss ss")
+}
+
+test "spare cots can change who is placed even where there are no limits" {
+  seed: u64 = 11262096147873121982
+  region = drawn.for_supplies(drawn.crowded_region(seed), seed)
+  expect list_for(region, pack: 3) != model_rounded(region, list_for(region), pack: 3)
+  check_supplies(region, pack: 3)
+}
+
+fn check_supplies(region: Region, pack: Pack = 1) {
+  list = list_for(region, pack)
   supplied = added_to(region, list)
   for scenario in region.scenarios {
     made = plan.make(supplied, scenario)
@@ -70,6 +91,15 @@ test "with its list added, any region's plans pass the audit" (seed: u64) {
   set_time_limit(120s)
   region = each(drawn.small_region(seed), drawn.uniform_region(seed), drawn.crowded_region(seed))
   check_supplies(drawn.for_supplies(region, seed))
+}
+
+test "a list in packs passes the audit too, and gives no shelter less" (seed: u64) {
+  set_time_limit(120s)
+  region = drawn.for_supplies(each(drawn.small_region(seed), drawn.crowded_region(seed)), seed)
+  pack = Pack(2 + seed % 5)
+  check_supplies(region, pack)
+  singly = list_for(region)
+  for at, extra in list_for(region, pack) { expect extra.minus(singly[at]).is_real() }
 }
 
 // The rest is a slow model of the list, from the ticket's words. Only the plans are the program's.
@@ -146,7 +176,19 @@ fn model_pass(edit list: List<Counts>, region: Region, order: [Int], for_needs: 
   has_added
 }
 
-fn model_list(region: Region) -> List<Counts> {
+// Adds a cot at a time, until the pack or the shelter is full.
+fn model_rounded(region: Region, take list: List<Counts>, pack: Int) -> List<Counts> {
+  for at, shelter in region.shelters {
+    while list[at].standard % pack != 0 {
+      if shelter.max_extra_beds is some(limit) and beds_in(list[at]) == limit { break }
+      list[at].standard += 1
+    }
+  }
+
+  list
+}
+
+fn model_list(region: Region, pack: Int = 1) -> List<Counts> {
   var list = region.shelters.map(_ => Counts {})
   people = List.filled_by(region.scenarios.size, scenario => {
     turned_away_in(plan_with(region, list, scenario))
@@ -156,7 +198,10 @@ fn model_list(region: Region) -> List<Counts> {
   order = List.filled_by(people.size, at => Int(at)).sorted_by(at => (-people[at], at))
   loop {
     while model_pass(edit list, region, order, for_needs: true) {}
-    if not model_pass(edit list, region, order, for_needs: false) { return list }
+    if model_pass(edit list, region, order, for_needs: false) { continue }
+    in_packs = model_rounded(region, list, pack)
+    if in_packs == list { return list }
+    list = in_packs
   }
 }
 
@@ -166,5 +211,14 @@ test "any small region's list is the model's" (seed: u64) {
   for _ in 0..10 {
     region = drawn.for_supplies(drawn.small_region(rng.next()), rng.next())
     expect list_for(region) == model_list(region)
+  }
+}
+
+test "any small region's list in packs is the model's" (seed: u64) {
+  set_time_limit(120s)
+  var rng = random.new(seed)
+  for pack in 2..=6 {
+    region = drawn.for_supplies(drawn.small_region(rng.next()), rng.next())
+    expect list_for(region, Pack(pack)) == model_list(region, pack)
   }
 }
