@@ -1,4 +1,4 @@
-// shelters [--supplies] ROADS SHELTERS HOUSEHOLDS SCENARIOS
+// shelters [--supplies [--pack N]] ROADS SHELTERS HOUSEHOLDS SCENARIOS
 //
 // Prints a plan for each scenario, and then a table that compares them. With --supplies, it
 // says what to add to the shelters instead. README.md has the formats.
@@ -12,7 +12,7 @@ import ./plan { Plan }
 import ./region { Region, Scenario }
 import ./report
 import ./rules
-import ./supplies { Shortfall }
+import ./supplies { Pack, Shortfall }
 
 // A plan is only printed or counted once the audit has passed it, and so it keeps the rules.
 claim before report.write_plan(_, _, printed, _) { audit.check(plan: printed) returned _ }
@@ -43,10 +43,15 @@ data Options {
   households: cli.File,  // CSV: household,place,standard,accessible,powered,both,pets
   scenarios: cli.File,   // CSV: scenario,closed_road
   supplies: Bool,        // say what beds and pet spaces to add, in place of the plans
-}
+  pack: Pack?,           // with --supplies, round each shelter's standard beds up to packs of N
+} where supplies or pack is none, "--pack needs --supplies"
 
 Options is cli.Cli {
-  roads as "ROADS", shelters as "SHELTERS", households as "HOUSEHOLDS", scenarios as "SCENARIOS"
+  roads as "ROADS",
+  shelters as "SHELTERS",
+  households as "HOUSEHOLDS",
+  scenarios as "SCENARIOS",
+  pack as "--pack N"
 }
 
 fn Options.name_of(self, file: input.File) -> LogLine {
@@ -90,7 +95,7 @@ fn print_plans(region: Region) {
   })
 }
 
-fn print_supplies(region: Region) {
+fn print_supplies(region: Region, pack: Pack) {
   var before = report.Summary(), shortfalls = List<Shortfall>()
   for scenario in region.scenarios {
     made = audited_plan(region, scenario)
@@ -98,7 +103,7 @@ fn print_supplies(region: Region) {
     shortfalls.push(Shortfall(region, made))
   }
 
-  list = supplies.find(region, shortfalls)
+  list = supplies.find(region, shortfalls, pack)
   supplied = supplies.added_to(region, list)
   var after = report.Summary(), still_unplaced = ""
   for scenario in region.scenarios {
@@ -131,7 +136,8 @@ fn main() -> u8 {
     }
   }
 
-  (if options.supplies { print_supplies(region) } else { print_plans(region) }) catch e {
+  pack: Pack = options.pack else 1
+  (if options.supplies { print_supplies(region, pack) } else { print_plans(region) }) catch e {
     return io.report(3, "shelters: the output is incomplete: {e}")
   }
 

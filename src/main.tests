@@ -651,6 +651,253 @@ test "an empty limit is refused, but only with --supplies" with scenarios {
   })
 }
 
+// Expects this report in packs, for such files and the roads that lead from the harbor.
+fn expect_packs(
+  pack: Int,
+  shelters: Str,
+  households: Str,
+  closures: Str,
+  stdout: Str,
+  more_headings: Str = "",
+) {
+  with_files(() => {
+    roads = "High,Harbor,Hill,2.0 Bridge,Harbor,East,1.0 Causeway,Harbor,Island,3.0"
+    write_files(roads, shelters, households, closures, more_headings)
+    expect run_command("--supplies --pack {pack} r s h c") == CommandResult { stdout }
+  })
+}
+
+test "standard beds are rounded up to a whole pack" with scenarios {
+  stdout = """
+    == Without supplies ==
+    Households (people)  placed  turned away  cut off
+      calm                1 (4)        1 (3)    0 (0)
+
+    == Supplies ==
+    To add    standard  accessible  powered  accessible+powered  pets
+      School        10           0        0                   0     0
+    Total           10           0        0                   0     0
+
+    == With supplies ==
+    Households (people)  placed  turned away  cut off
+      calm                2 (7)        0 (0)    0 (0)
+
+    """
+
+  expect_packs(
+    pack: 10,
+    shelters: "School,Hill,4,0,0,0,0",
+    households: "Abara,Harbor,4,0,0,0,0 Brandt,Harbor,3,0,0,0,0",
+    closures: "calm,",
+    stdout: stdout,
+  )
+}
+
+test "a count that's whole packs already stays as it is" with scenarios {
+  stdout = """
+    == Without supplies ==
+    Households (people)  placed  turned away  cut off
+      calm                1 (4)        1 (3)    0 (0)
+
+    == Supplies ==
+    To add    standard  accessible  powered  accessible+powered  pets
+      School         3           0        0                   0     0
+    Total            3           0        0                   0     0
+
+    == With supplies ==
+    Households (people)  placed  turned away  cut off
+      calm                2 (7)        0 (0)    0 (0)
+
+    """
+
+  expect_packs(
+    pack: 3,
+    shelters: "School,Hill,4,0,0,0,0",
+    households: "Abara,Harbor,4,0,0,0,0 Brandt,Harbor,3,0,0,0,0",
+    closures: "calm,",
+    stdout: stdout,
+  )
+}
+
+test "the total adds up the rounded rows" with scenarios {
+  stdout = """
+    == Without supplies ==
+    Households (people)  placed  turned away  cut off
+      flood               1 (2)       3 (11)    0 (0)
+
+    == Supplies ==
+    To add    standard  accessible  powered  accessible+powered  pets
+      School        10           0        0                   0     0
+      Hall           5           0        0                   0     0
+    Total           15           0        0                   0     0
+
+    == With supplies ==
+    Households (people)  placed  turned away  cut off
+      flood              4 (13)        0 (0)    0 (0)
+
+    """
+
+  expect_packs(
+    pack: 5,
+    shelters: "School,Hill,2,0,0,0,0 Hall,East,2,0,0,0,0 Chapel,Island,2,0,0,0,0",
+    households: "Abara,Harbor,4,0,0,0,0 Brandt,Hill,4,0,0,0,0 Chen,East,3,0,0,0,0 Dufour,Island,2,0,0,0,0",
+    closures: "flood,Bridge flood,Causeway",
+    stdout: stdout,
+  )
+}
+
+test "one shelter's spare cots don't reduce another's order" with scenarios {
+  stdout = """
+    == Without supplies ==
+    Households (people)  placed  turned away  cut off
+      calm                2 (8)        2 (3)    0 (0)
+
+    == Supplies ==
+    To add    standard  accessible  powered  accessible+powered  pets
+      School         4           0        0                   0     0
+      Hall           4           0        0                   0     0
+    Total            8           0        0                   0     0
+
+    == With supplies ==
+    Households (people)  placed  turned away  cut off
+      calm               4 (11)        0 (0)    0 (0)
+
+    """
+
+  expect_packs(
+    pack: 4,
+    shelters: "School,Hill,4,0,0,0,0 Hall,East,4,0,0,0,0",
+    households: "Abara,Hill,4,0,0,0,0 Brandt,East,4,0,0,0,0 Chen,Hill,2,0,0,0,0 Dufour,East,1,0,0,0,0",
+    closures: "calm,",
+    stdout: stdout,
+  )
+}
+
+test "special beds and pet spaces aren't rounded" with scenarios {
+  stdout = """
+    == Without supplies ==
+    Households (people)  placed  turned away  cut off
+      storm               0 (0)        2 (6)    1 (2)
+
+    == Supplies ==
+    To add    standard  accessible  powered  accessible+powered  pets
+      School         6           1        0                   1     3
+      Hall           0           0        1                   0     0
+    Total            6           1        1                   1     3
+
+    == With supplies ==
+    Households (people)  placed  turned away  cut off
+      storm               2 (6)        0 (0)    1 (2)
+
+    == Still not placed: storm ==
+      Dufour (needs 2 standard) is cut off: no open roads lead from Island to a shelter
+
+    """
+
+  expect_packs(
+    pack: 6,
+    shelters: "School,Hill,0,0,0,0,0 Hall,East,1,0,0,0,0",
+    households: "Abara,Harbor,2,1,0,1,3 Chen,East,1,0,1,0,0 Dufour,Island,2,0,0,0,0",
+    closures: "storm,Bridge storm,Causeway",
+    stdout: stdout,
+  )
+}
+
+test "no pack is ordered if nothing is needed" with scenarios {
+  stdout = """
+    == Without supplies ==
+    Households (people)  placed  turned away  cut off
+      calm                2 (7)        0 (0)    0 (0)
+
+    == Supplies ==
+    Nothing to add
+
+    == With supplies ==
+    Households (people)  placed  turned away  cut off
+      calm                2 (7)        0 (0)    0 (0)
+
+    """
+
+  expect_packs(
+    pack: 1000,
+    shelters: "School,Hill,7,0,0,0,0",
+    households: "Abara,Harbor,4,0,0,0,0 Brandt,Harbor,3,0,0,0,0",
+    closures: "calm,",
+    stdout: stdout,
+  )
+}
+
+test "a pack doesn't take a shelter past its limit" with scenarios {
+  stdout = """
+    == Without supplies ==
+    Households (people)  placed  turned away  cut off
+      calm                1 (4)        1 (4)    0 (0)
+
+    == Supplies ==
+    To add    standard  accessible  powered  accessible+powered  pets
+      School         6           1        0                   0     0
+    Total            6           1        0                   0     0
+
+    == With supplies ==
+    Households (people)  placed  turned away  cut off
+      calm                2 (8)        0 (0)    0 (0)
+
+    """
+
+  expect_packs(
+    pack: 10,
+    shelters: "School,Hill,4,0,0,0,0,7",
+    households: "Abara,Harbor,4,0,0,0,0 Brandt,Harbor,3,1,0,0,0",
+    closures: "calm,",
+    stdout: stdout,
+    more_headings: limit_heading,
+  )
+}
+
+test "a list that no file could hold is still printed" with scenarios {
+  with_files(() => {
+    write_files(
+      "Lane,Mill,East,1.0",
+      "Hall,East,0,0,0,0,0",
+      "Abara,Mill,4294967295,0,0,0,0",
+      "open,",
+    )
+    run = run_command("--supplies --pack 1000 r s h c")
+    expect run.exit_code == 0 and run.stdout.contains("\n  Hall  4294968000 ")
+  })
+}
+
+test "a pack that isn't from 1 to 1,000, or has no --supplies, exits with 2" with scenarios {
+  options = each(
+    "--supplies --pack 0",
+    "--supplies --pack 1001",
+    "--supplies --pack -1",
+    "--supplies --pack 2.5",
+    "--supplies --pack ten",
+    "--supplies --pack=",
+    "--supplies --pack",
+    "--pack 10",
+    "--pack 1",
+  )
+
+  with_files(() => {
+    run = run_command("r s h c {options}")
+    expect run.exit_code == 2 and run.stdout == "" and run.stderr.contains("--pack")
+  })
+}
+
+test "the help explains --pack" with scenarios {
+  with_files(() => { expect run_command("--help").stdout.contains("--pack N") })
+}
+
+test "packs of 1 change nothing" (seed: u64) with scenarios {
+  set_time_limit(120s)
+  with_files(() => {
+    write_region(drawn.for_supplies(region_for_files(seed), seed))
+    expect run_command("--supplies --pack 1 r s h c") == run_command("--supplies r s h c")
+  })
+}
+
 // Returns the text between two marks, or none if the first isn't there.
 fn between(text: Str, start: Str, end: Str) -> Text? {
   (try text.cut_text(start).1).cut_text(end).0
@@ -663,10 +910,11 @@ fn summary_of(plans: Str) -> Text {
 test "adding the list to the shelters file gives what the report shows" (seed: u64) with scenarios {
   set_time_limit(120s)
   region = drawn.for_supplies(region_for_files(seed), seed)
+  options = each("--supplies", "--supplies --pack 3")
   with_files(() => {
     write_region(region)
     before = run_command("r s h c").stdout
-    run = run_command("--supplies r s h c")
+    run = run_command("{options} r s h c")
     table_text = between(run.stdout, "\n\n", "\n== With supplies ==") else panic("there's no list")
 
     var supplied = copy region, printed = Reader(region, table_text)
