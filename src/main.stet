@@ -96,6 +96,8 @@ fn print_plans(region: Region) {
 }
 
 fn print_supplies(region: Region, pack: Pack) {
+  claim before report.supplies_text(area, printed) { rules.is_in_packs(area, printed, pack) }
+
   var before = report.Summary(), shortfalls = List<Shortfall>()
   for scenario in region.scenarios {
     made = audited_plan(region, scenario)

@@ -193,6 +193,25 @@ pub spec fn keeps_limits(region: Region, list: [Counts]) -> Bool {
   }
 }
 
+// Rule 13.
+pub spec fn is_in_packs(region: Region, list: [Counts], pack: Int) -> Bool {
+  pack > 0 and list.size == region.shelters.size and every at, extra in list {
+    extra.standard % pack == 0
+      or (region.shelters[at].max_extra_beds is some(limit) and extra.units(:any_bed) == limit)
+  }
+}
+
+// Rule 14. No shelter gets less of anything from `list` than from `other`.
+pub spec fn gives_no_less(list: [Counts], other: [Counts]) -> Bool {
+  list.size == other.size and every at, extra in list {
+    extra.standard >= other[at].standard
+      and extra.accessible >= other[at].accessible
+      and extra.powered >= other[at].powered
+      and extra.both >= other[at].both
+      and extra.pets >= other[at].pets
+  }
+}
+
 // Whether any route at all leads from a place to a shelter.
 pub spec fn can_reach(region: Region, scenario: Scenario, place: Int, shelter: Int) -> Bool {
   opaque

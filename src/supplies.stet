@@ -60,7 +60,7 @@ pub type Pack = Int where 1 <= it <= 1000
 
 // `shortfalls` is each scenario's, without supplies.
 pub fn find(region: Region, take shortfalls: List<Shortfall>, pack: Pack = 1) -> List<Counts> {
-  claim rules.keeps_limits(region, result)
+  claim rules.keeps_limits(region, result), rules.is_in_packs(region, result, pack)
 
   order = List.filled_by(shortfalls.size, at => Int(at)).sorted_by(at => {
     -shortfalls[at].turned_away.sum(number => region.households[number].people.total())
@@ -72,6 +72,19 @@ pub fn find(region: Region, take shortfalls: List<Shortfall>, pack: Pack = 1) ->
   list
 }
 
+// Rule 14, which compares two lists. This is only here to be proved.
+pub fn packs_never_give_less(
+  region: Region,
+  shortfalls: List<Shortfall>,
+  pack: Pack,
+) -> ProofOnly<Bool> {
+  claim result
+
+  in_packs = find(region, shortfalls, pack)
+  singly = find(region, shortfalls)
+  proof_only(rules.gives_no_less(in_packs, singly))
+}
+
 // More beds don't always house more households. Spare cots may let in one that takes the place of
 // others, so anyone whom the rounded list turns away is served too (rule 11).
 fn fill_packs(
@@ -81,6 +94,10 @@ fn fill_packs(
   order: [Int],
   pack: Pack,
 ) {
+  proved require rules.keeps_limits(region, list)
+  claim rules.keeps_limits(region, list), rules.is_in_packs(region, list, pack)
+  claim rules.gives_no_less(list, old list), pack > 1 or list == old list
+
   // This ends because there's only more to round if the passes have added something.
   while round_up(edit list, region, pack) { serve_all(edit list, edit latest, region, order) }
 }
@@ -94,6 +111,9 @@ fn round_up(edit list: List<Counts>, region: Region, pack: Pack) -> Bool {
 
 // Fills the last pack of standard beds, as far as the shelter's limit allows.
 fn rounded(extra: Counts, shelter: Shelter, pack: Pack) -> Counts {
+  claim result == Counts { ..extra, standard: result.standard }
+  claim result.standard < extra.standard + pack  // No pack is bought that isn't needed.
+
   whole_packs = extra.standard.round_up(pack)
   limit = shelter.max_extra_beds else return Counts { ..extra, standard: whole_packs }
   Counts { ..extra, standard: min(whole_packs, limit - extra.special()) }
@@ -101,6 +121,9 @@ fn rounded(extra: Counts, shelter: Shelter, pack: Pack) -> Counts {
 
 // Makes passes until they add nothing.
 fn serve_all(edit list: List<Counts>, edit latest: List<Shortfall>, region: Region, order: [Int]) {
+  proved require rules.keeps_limits(region, list)
+  claim rules.keeps_limits(region, list), rules.gives_no_less(list, old list)
+
   // This ends because a shelter only gets more of something while it's short of something, and it
   // can't be short of what it has enough of for the whole region.
   loop {
