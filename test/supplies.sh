@@ -1,15 +1,17 @@
 #!/bin/sh
 # Finds supplies for a county with the built program, $PROGRAM, and then adds them to the shelters
-# file and plans again. It does that without limits, and with limits that run out.
+# file and plans again. It does that without limits and with limits that run out, and both again
+# in packs.
 # Usage: supplies.sh [the arguments of size.sh]
 set -eu
 [ $# -gt 0 ] || set -- 3000 12 30
 sh "$(dirname "$0")/size.sh" "$@" > /dev/null
 
+# Usage: check SHELTERS [OPTION]
 check() {
   start=$(date +%s)
-  "$PROGRAM" --supplies roads.csv "$1" households.csv scenarios.csv > report
-  echo "supplies for $1 took $(( $(date +%s) - start )) s"
+  "$PROGRAM" --supplies ${2:-} roads.csv "$1" households.csv scenarios.csv > report
+  echo "supplies for $* took $(( $(date +%s) - start )) s"
   grep '^Total ' report
 
   sed -n '/^To add/,/^Total/p' report > list
@@ -30,4 +32,11 @@ check shelters.csv
 
 sed '1s/$/,max_extra_beds/; 2,$s/$/,10/' shelters.csv > limited.csv
 check limited.csv
+grep -q 'fits no shelter' report
+
+check shelters.csv --pack=25
+[ "$(grep -c 'fits no shelter' report)" = 0 ]
+awk 'NR > 1 && $2 % 25 != 0 { exit 1 }' list
+
+check limited.csv --pack=4
 grep -q 'fits no shelter' report
