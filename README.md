@@ -72,7 +72,8 @@ scenario. No file is changed.
 
 The summary is printed before the list, and again after it with the list added. Last come those who
 still have no place in each scenario, with their reasons. To see the full plans, add the list to the
-shelters file and run without the option.
+shelters file and run without the option. A file's counts go up to 4,294,967,295. A list that would
+take a shelter past that is still printed, but a file with it added is refused.
 
 The shelters file may have a column `max_extra_beds`, which is how many more beds of all kinds
 together each shelter has space for. It's read only with `--supplies`, and every row then needs a
@@ -93,6 +94,19 @@ reach would need more beds than its limit allows. Supplies can't help those who 
 Households without needs give way to those with needs, and small ones to large ones. So where space
 runs out, supplies can cost a household its place, and more households may be turned away than
 before.
+
+### Ordering in packs
+With `--supplies`, `--pack N` says that standard beds come in packs of N, from 1 to 1,000. The list is
+worked out as above, and each shelter's standard beds to add are then rounded up to a multiple of N.
+So with `--pack 10`, rows of 34, 12 and 0 become 40, 20 and 0. Special beds and pet spaces aren't
+rounded. The report still counts beds, and its total and all that follows are for the list as printed.
+
+There are two exceptions:
+- **Rounding stops at `max_extra_beds`.** A shelter that needs 34 cots and has space for 37 gets 37.
+  That still takes four packs of 10, and three cots are left over.
+- **Rarely, the list grows by more than the rounding.** Spare cots can let in a household that takes
+  the place of others. The passes then go on for those who are turned away, and the list is rounded
+  again. Where space runs out, someone who had a place without `--pack` may have none with it.
 
 ## What's proved, checked and tested
 The proofs are about runs that finish. None says that the program ends, or that it never stops with
@@ -118,6 +132,9 @@ an error. They start from the region that was read, and end at the plan that's h
 **Proved of the supplies:**
 - The list that's handed to the printer gives no shelter more beds than its limit, and takes nothing
   away.
+- In that list, each shelter's standard beds are whole packs, unless the shelter is at its limit.
+- `--pack` never gives a shelter less of anything than it gets without the option. Rounding a row
+  adds less than a pack and only standard beds, and packs of 1 leave the list as it is.
 - Given the room that a shelter has, the addition for a household is enough, and no smaller one is.
   Working out that room, and choosing among the shelters, are only tested.
 
@@ -159,6 +176,7 @@ The audit also checks these, but those checks are only tested:
 - That routes are the shortest, that a household gets the nearest shelter with room, and that a
   reason names all that's lacking. Also that a swap which saves nothing isn't made.
 - The order in which supplies are given, which is compared with a model that tries every addition.
+  So is the list in packs, to show that it only grows past the rounding for those it turns away.
 - That adding the printed list to the shelters file gives just what the report shows with supplies.
   A script also does that for a county of 3,000 households.
 
@@ -170,4 +188,5 @@ households that all differ, where 2,000 of them and 200 shelters take about 45 s
 3 minutes in the same memory. With room for only 10 more beds in each shelter it takes 2 minutes and
 750 MB. A county of 3,000 households usually takes under a second, and the slowest of 400 that were
 tried took 5 seconds. The search's worst case is slow here too: a crowd of 200 that all differ takes
-about nine times as long as its plan does.
+about nine times as long as its plan does. `--pack` usually plans each scenario once more, which adds
+up to about 15% for the city.
