@@ -44,7 +44,7 @@ data Options {
   scenarios: cli.File,   // CSV: scenario,closed_road
   supplies: Bool,        // say what beds and pet spaces to add, in place of the plans
   pack: Pack?,           // with --supplies, round each shelter's standard beds up to packs of N
-} where supplies or pack is none, "--pack needs --supplies"
+}
 
 Options is cli.Cli {
   roads as "ROADS",
@@ -128,6 +128,10 @@ fn print_supplies(region: Region, pack: Pack) {
 
 fn main() -> u8 {
   options = cli.read<Options>("shelters") catch e { return cli.report(e) }
+  if options.pack is not none and not options.supplies {
+    return cli.report(cli.invalid("shelters", "--pack needs --supplies"))
+  }
+
   region = read_region(options) catch e {
     return match e {
       io.Error(cause) => io.report(2, "shelters: {system.unquoted_line(cause.unquoted())}")
