@@ -112,6 +112,9 @@ There are two exceptions:
 The proofs are about runs that finish. None says that the program ends, or that it never stops with
 an error. They start from the region that was read, and end at the plan that's handed to the printer.
 
+Where a proof says that a household doesn't fit, it means with nobody moved to another shelter. That
+moving others wouldn't make room isn't proved, and isn't always so.
+
 **Proved of the code that makes a plan,** without relying on the audit below:
 - The test of whether people fit a shelter says yes exactly when there's a way to give each a
   suitable bed of their own, and each pet a space.
@@ -126,23 +129,24 @@ an error. They start from the region that was read, and end at the plan that's h
   shelters that follow it can change what's left.
 - A household that the search turns away fits none of the shelters that it was offered. If it has
   needs, it wouldn't fit even if every household without needs left. If all its members have needs,
-  it wouldn't fit even if every special bed held by someone without needs were handed back. That it's
-  offered every shelter that it can reach is left to the audit.
+  it wouldn't fit even if every special bed held by someone without needs were handed back.
 
 **Proved of the supplies:**
 - The list that's handed to the printer gives no shelter more beds than its limit, and takes nothing
   away.
-- In that list, each shelter's standard beds are whole packs, unless the shelter is at its limit.
-- `--pack` never gives a shelter less of anything than it gets without the option. Rounding a row
-  adds less than a pack and only standard beds, and packs of 1 leave the list as it is.
+- The standard beds that it adds to a shelter are whole packs, unless the shelter is at its limit.
+- `--pack` never gives a shelter less of anything than it gets without the option, and packs of 1
+  leave the list as it is.
+- Rounding a row once adds less than a pack, and only standard beds. The finished list can
+  [grow by more](#ordering-in-packs), and no proof says that all of it is needed.
 - Given the room that a shelter has, the addition for a household is enough, and no smaller one is.
   Working out that room, and choosing among the shelters, are only tested.
 
 **Checked on every plan** by an audit that's separate from the search. If a check fails, the program
 stops. It's proved that a plan is only printed or counted in the summary if these hold, as
 [src/rules.stet](src/rules.stet) states them:
-- The beds and leftovers are as above, and so is the rule for turning a household away, at every
-  shelter that any open route leads to.
+- Everyone who's placed has a suitable bed, every pet has a space, and each shelter's numbers add up.
+- The rule above for turning a household away holds at every shelter that it can reach.
 - Each route runs along open roads from home to shelter, and is as long as it says.
 - A household that's cut off has no open route to any shelter. One that's turned away has a reason
   for each shelter that it can reach.
@@ -154,7 +158,12 @@ stops. It's proved that a plan is only printed or counted in the summary if thes
 With `--supplies`, the plans behind both summaries get that audit. Those with the list added get one
 more check, which is proved to pass only if this holds:
 - No shelter in reach of a household that's turned away could take it, with any pet spaces and any
-  beds that its limit still allows. If it has needs, that's so even if all those without needs left.
+  beds that its limit still allows on top of the list. If it has needs, that's so even if all those
+  without needs left.
+
+That doesn't mean that the list houses as many as the limits allow. Where space runs out, another
+list may house more, even if the report says "Nothing to add". The list may also house fewer people
+than no supplies would, or cost a household with needs its place. [REVIEWS.md](REVIEWS.md) has examples.
 
 The audit also checks these, but those checks are only tested:
 - A household that's turned away can reach each shelter that its reason lists.
@@ -166,7 +175,8 @@ The audit also checks these, but those checks are only tested:
 **Only tested,** on random regions as well as fixed cases:
 - That every plan passes the audit, with up to 9 tight shelters and 40 households, and with searches
   that give up early. A script also runs a city of 20,000 households.
-- Reading the files, and the printed text and summary, which are read back and compared with the plan.
+- Reading the command line and the files.
+- The printed text and summary, which are read back and compared with the plan.
 - The three rounds and their ties, and that the search finds room that takes moves. Small districts
   are compared with a model that tries every arrangement.
 - That the random moves find room for everyone with needs, in 100 fixed towns that have it. They can
@@ -175,8 +185,8 @@ The audit also checks these, but those checks are only tested:
   districts that are made to have room for everyone.
 - That routes are the shortest, that a household gets the nearest shelter with room, and that a
   reason names all that's lacking. Also that a swap which saves nothing isn't made.
-- The order in which supplies are given, which is compared with a model that tries every addition.
-  So is the list in packs, to show that it only grows past the rounding for those it turns away.
+- The order in which supplies are given, and that `--pack` only adds more than the rounding for those
+  whom the rounded list turns away. Both are compared with a model that tries every addition.
 - That adding the printed list to the shelters file gives just what the report shows with supplies.
   A script also does that for a county of 3,000 households.
 
