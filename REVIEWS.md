@@ -59,3 +59,59 @@ can reach every shelter unless roads are given.
   of `0,0,1,0,0`, the household `1,0,0,0,0` gets the powered bed, and `0,0,1,0,1` has no place.
 - Calling in a loan can turn out the household that ranks first. With shelters of `2,1,0,1,0` and
   `0,2,1,0,2`, the households `0,2,0,0,0`, `0,1,0,0,1` and `0,1,0,0,1` are placed, but not `1,0,1,0,0`.
+
+## 2027-01-06, at 7d7c517
+**Two bugs:** one of time, and a minor one in names. This looked where the review above didn't.
+
+### Bugs
+1. **`--supplies` takes minutes for a county that has one medical shelter and one pet shelter.**
+   This makes 3,000 households, 20 scenarios, and 60 shelters of 150 cots. One shelter has all the
+   special beds, and another all the pet spaces. Run it in tmp/, after `stet build`:
+
+       PROGRAM=./main sh ../test/size.sh 3000 60 30
+       awk -F, -v OFS=, 'NR>1 {m=NR==2; $3=150; $4=480*m; $5=300*m; $6=90*m; $7=1200*(NR==3)} 1' \
+         shelters.csv > few.csv
+       awk -F, 'NR==1 {print "scenario,closed_road"; next} {print "storm" NR%20 "," $1}' \
+         roads.csv > storms.csv
+       ./main --supplies roads.csv few.csv households.csv storms.csv
+
+   It should take seconds. The ticket for supplies asks "seconds at most" for its county of 3,000,
+   and README.md's slowest county took 5. It took **271 s**, and printed nothing until the end. The
+   list did house everyone. The plans alone take 0.4 s, and `--supplies` takes 4 s with
+   shelters.csv, where the beds are spread out. With the three scenarios of scenarios.csv, few.csv
+   takes 28 s. A city of 20,000, with three scenarios and five such shelters of each kind among 100,
+   took 123 s, against 4 s.
+2. **Turkish names don't match in capitals.** Lane (1 km) and Ford (2 km) both join a household to
+   the one shelter, and the scenario rows are `Fırtına,Lane` and `FIRTINA,Ford`. NOTES.md says that
+   names match whatever their case, so that's one scenario, and the household is cut off. The
+   program makes two, and each sends it along the other's closed road, with no warning. In the roads
+   file, `İzmir` and `İZMİR` are two places, and so are `Kadıköy` and `KADIKÖY`, so a household
+   whose way lies through one is called cut off.
+
+### For the owner to decide
+1. **May a household's home decide whether it keeps its place when a loan is called in?** The ticket
+   on swaps lets that cost a household its place, but also says that "living near a shelter wins
+   nobody a place". Shelters A, B and C lie along a road, 1 km apart, with `1,2,1,1,1`, `1,1,0,1,1`
+   and `0,2,0,1,2`. The households all live at A, and are `1,1,0,1,1` twice, `0,1,0,0,1`,
+   `0,2,1,0,0` and `0,1,0,0,1`. The first is turned away, and the second, just like it, is placed.
+   If the first lives at B, it's the other way round. A tie went against the file's order in 3 of
+   the 1.6 million districts below.
+2. **Should names that look alike match?** `St John's` and `St John’s` are two places, as are names
+   that differ by a no-break hyphen or a full-width digit, and `Αθήνα` and `ΑΘΗΝΑ`. Each made a
+   household look cut off, and checking the spelling by eye would hardly show why.
+3. **Should README.md say that case is ignored?** Only NOTES.md does. Junctions with the codes `aB3`
+   and `Ab3` become one place, and a household is sent through it between roads that don't meet.
+
+### What else was tried
+Nothing else was wrong, and no run panicked or hung.
+- 12,000 small regions, each run again with one change: roads reversed, shuffled and scaled, a
+  scenario alone or repeated, an island added, and the unplaced or those without needs removed. An
+  island changed the rest of the supplies list in 69. In the one that was read, it had changed the
+  order of the scenarios, as the ticket allows.
+- 1.6 million small districts that are short of standard beds, plain and with `--supplies --pack`.
+  The plans were checked for ties, and for a nearer shelter with room where all with needs had a place.
+- About 180 towns and counties, with and without `--supplies`, and the plans of 12 cities of 100,000.
+  They had coast roads, stars and trees, equal or zero lengths, care homes, empty or clustered
+  shelters, and up to 1,000 shelters or 100 scenarios.
+- Parallel roads, byte-order marks, total rows, cells with line breaks, odd numbers, repeated or
+  misplaced options, a folder for a file, and a full disk.
