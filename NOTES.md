@@ -1,14 +1,5 @@
 # Notes
 
-## Open questions
-The ticket for `--pack` clashes with two rules below. Where it does, the rule is kept.
-- What should a shelter get if whole packs would take it past `max_extra_beds` (rule 12)? For now,
-  its standard beds are rounded up only as far as the limit, so that row isn't whole packs. It takes
-  as many packs as the row did before rounding, and shows the cots that there's space for.
-- May the list grow after it's rounded? Spare cots can change a plan so that it turns away someone
-  whom supplies could house (rule 11). For now, the passes then go on, and the list is rounded
-  again. So it can have more pet spaces, special beds or packs than rounding alone would give.
-
 ## Rules that always hold
 1. A household stays together, pets included, in one shelter, and each person has a bed that meets
    their needs.
