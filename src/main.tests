@@ -939,3 +939,42 @@ test "adding the list to the shelters file gives what the report shows" (seed: u
     expect run == CommandResult { stdout }
   })
 }
+
+// Ash lives at Home, and three roads lead from there to Hall.
+fn with_three_roads(scene: fn()) {
+  with_files(() => {
+    roads = "Lane,Home,Hill,1 Ford,Home,Hill,2 Quay,Home,Hill,3"
+    write_files(roads, "Hall,Hill,4,0,0,0,0", "Ash,Home,1,0,0,0,0", "calm,")
+    scene()
+  })
+}
+
+fn refusal(message: Str) -> CommandResult {
+  CommandResult { exit_code: 1, stderr: "shelters: {message}\n" }
+}
+
+const joined_rows = "a quote mark may have joined rows, since this one runs over several lines"
+
+test "ditto marks don't leave a closed road open" with scenarios {
+  with_three_roads(() => {
+    write_rows("c", "scenario,closed_road,why", [
+      "flood,Quay,under water",
+      `flood,Ford,"`,
+      `flood,Lane,"`,
+    ])
+
+    expect run_command("r s h c") == refusal("c: line 3: {joined_rows}")
+  })
+}
+
+test "ditto marks don't drop a household" with scenarios {
+  with_three_roads(() => {
+    write_rows("h", "household,note,place,standard,accessible,powered,both,pets", [
+      "Ash,phoned,Home,1,0,0,0,0",
+      `Birch,",Home,1,0,0,0,0`,
+      `Cole,",Home,2,0,0,0,0`,
+    ])
+
+    expect run_command("r s h c") == refusal("h: line 3: {joined_rows}")
+  })
+}
