@@ -1,5 +1,10 @@
 # Notes
 
+## Open questions
+- Should every row that runs over several lines be refused? Rule 15 can still fail if a stray quote
+  mark opens in a row with too few cells, or in the header. What it joins then has too few commas to
+  be told from an address, and the ticket says that those are read. For now, they are.
+
 ## Rules that always hold
 1. A household stays together, pets included, in one shelter, and each person has a bed that meets
    their needs.
@@ -22,6 +27,8 @@
 13. With `--pack`, each shelter's standard beds to add are whole packs, unless it's at its limit.
 14. `--pack` never gives a shelter less of anything than it gets without the option, and `--pack 1`
     changes nothing.
+15. A row that's typed in full on its own line is read, or the file is refused. It's never lost
+    inside another row.
 
 ## Other rules that a user would notice
 - A special bed may be lent while someone who needs one is unplaced for another reason, such as a

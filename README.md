@@ -33,6 +33,10 @@ Each is UTF-8 CSV with a header. Columns may be in any order, and others are ign
 Count each bed and each person in just one column. `both` means accessible and powered. Every place
 has to be on a road, so list one that has no roads as a road from itself to itself.
 
+A quoted cell may have line breaks, as an address does. But two stray quote marks, such as ditto
+marks, would join rows into one. So a row or header that runs over several lines is refused if its
+cells hold, between them, at least as many commas as there are between the header's columns.
+
 **Check how places and scenarios are spelled,** since a misspelling isn't always refused. In the
 roads file it makes a new place, so the road doesn't join the one that you meant, and households may
 be sent the long way or look cut off. In the scenarios file it makes a second scenario, and each of

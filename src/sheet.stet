@@ -38,11 +38,13 @@ fn parse(text: Str, required: [Str], optional: [Str]) -> List<Row> {
   // A named reader won't do, since it refuses a repeated heading even if that column is ignored.
   var reader = csv.reader(text, ',')
   headings = if reader.next() { reader.row.map(heading => key_of(heading)) } else { [] }
+  refuse_if_joined(reader, headings.size)
   positions = find_columns(headings, required, optional, reader.line)
 
   var found = List<Row>()
   while reader.next() {
     if reader.row.all(cell => cell.is_blank()) { continue }
+    refuse_if_joined(reader, headings.size)
     if reader.row.size != headings.size {
       fail Mistake { line: reader.line, message: "{csv.ErrorKind.wrong_cell_count.message()}" }
     }
@@ -53,6 +55,16 @@ fn parse(text: Str, required: [Str], optional: [Str]) -> List<Row> {
   }
 
   found
+}
+
+// Two stray quote marks, such as ditto marks, make one cell of all that's between them. That cell
+// has a line break, and the commas of the row that it swallowed.
+fn refuse_if_joined(reader: csv.Reader, columns: Int) {
+  has_line_break = reader.row.any(cell => cell.has('\n') or cell.has('\r'))
+  if has_line_break and reader.row.sum(cell => cell.count(",")) >= columns - 1 {
+    message = "a quote mark may have joined rows, since this one runs over several lines"
+    fail Mistake { line: reader.line, message }
+  }
 }
 
 fn find_columns(headings: [Text], required: [Str], optional: [Str], line: Int) -> Map<Text, Int> {
