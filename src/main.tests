@@ -978,3 +978,71 @@ test "ditto marks don't drop a household" with scenarios {
     expect run_command("r s h c") == refusal("h: line 3: {joined_rows}")
   })
 }
+
+test "a second column of closed roads isn't left open" with scenarios {
+  with_three_roads(() => {
+    write_rows("c", "scenario,closed_road,closed_road_2", ["flood,Lane,Ford"])
+    expect run_command("r s h c")
+      == refusal(`c: line 1: "closed_road_2" wouldn't be read; each closed road needs its own row`)
+  })
+}
+
+test "a limit holds when its heading is written with spaces" with scenarios {
+  stdout = """
+    == Without supplies ==
+    Households (people)  placed  turned away  cut off
+      calm                0 (0)        1 (1)    0 (0)
+
+    == Supplies ==
+    To add   standard  accessible  powered  accessible+powered  pets
+      Annex         1           0        0                   0     0
+    Total           1           0        0                   0     0
+
+    == With supplies ==
+    Households (people)  placed  turned away  cut off
+      calm                1 (1)        0 (0)    0 (0)
+
+    """
+
+  expect_supplies(
+    roads: "Lane,Home,Hill,1 Ford,Home,Hill,2 Quay,Home,Hill,3",
+    shelters: "Hall,Home,0,0,0,0,0,0 Annex,Hill,0,0,0,0,0,1",
+    households: "Ash,Home,1,0,0,0,0",
+    closures: "calm,",
+    stdout: stdout,
+    more_headings: ",Max extra beds",
+  )
+}
+
+test "addresses, commas and headings as people write them are read" with scenarios {
+  stdout = """
+    == flood ==
+    Closed roads: Lane
+
+    Placed
+      Ash goes to Hall
+        beds: 1 standard
+        route: Home -[Ford]-> Hill (2 km)
+      Birch goes to Hall
+        beds: 2 standard
+        route: Home -[Ford]-> Hill (2 km)
+
+    Capacity left  standard  accessible  powered  accessible+powered    pets
+      Hall           1 of 4      0 of 0   0 of 0              0 of 0  0 of 0
+
+    == Summary ==
+    Households (people)  placed  turned away  cut off
+      flood               2 (3)        0 (0)    0 (0)
+
+    """
+
+  with_three_roads(() => {
+    write_rows("h", "household,address,place,standard,accessible,powered,both,pets", [
+      "Ash,\"Flat 2, 1 Mill Row\nHome, North County\",Home,1,0,0,0,0",
+      "Birch,,Home,2,0,0,0,0",
+    ])
+
+    write_rows("c", "Scenario,Closed road,why", [`flood,Lane,"mud, rocks, trees, water"`])
+    expect run_command("r s h c") == CommandResult { stdout }
+  })
+}
