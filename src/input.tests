@@ -203,3 +203,66 @@ test "limits are ignored unless they're asked for" {
 
   expect read_limit(headings, cells, with_limits: false) == read_limit("note", "")
 }
+
+// Types a heading again, in any case, and with anything or nothing to part its words.
+fn reworded(edit rng: random.Rng, heading: Str) -> Text {
+  gaps = ["", "", "", " ", "_", "-", " - ", "__", "\u{a0}"]
+  var text = ""
+  for c in "_{heading}".chars {
+    if c != '_' {
+      text.add(if rng.below(2) == 0 { "{c}" } else { unicode.upper("{c}") })
+    }
+
+    text.add(gaps[rng.below(gaps.size)])
+  }
+
+  text
+}
+
+// Reads a region from files that have every column, with each heading as `typed` gives it.
+fn read_headed(typed: fn(Str) -> Text) -> Region {
+  counts = "place,standard,accessible,powered,both,pets"
+  headers = [
+    "road,from,to,km",
+    "shelter,{counts},max_extra_beds",
+    "household,{counts}",
+    "scenario,closed_road",
+  ].map(header => header.split(',').map(heading => typed(heading)).join(","))
+  read(
+    "{headers[0]}\nQuay,Dock,Hill,1",
+    "{headers[1]}\nHall,Hill,1,2,3,4,5,6",
+    "{headers[2]}\nAsh,Dock,5,4,3,2,1",
+    "{headers[3]}\nflood,Quay",
+    with_limits: true,
+  )
+}
+
+test "every column is read, whatever its heading's case, spaces, hyphens and underscores" (
+  seed: u64,
+) {
+  var rng = random.new(seed)
+  expect read_headed(heading => reworded(edit rng, heading)) == read_headed(heading => copy heading)
+
+  twice = "{reworded(edit rng, limit_column)},{reworded(edit rng, limit_column)}"
+  expect complaint(() => read_limit(twice, "1,1"))
+    == `shelters 1: two columns are named "max_extra_beds"`
+}
+
+test "no column that looks like more closed roads is ignored" (seed: u64) {
+  var rng = random.new(seed)
+  further = reworded(edit rng, "closed_road") + each("2", "s", "_b", " (other)")
+  var headings: List<Text> = ["scenario", reworded(edit rng, "closed_road"), further]
+  rng.shuffle(edit headings)
+
+  // It's refused at the header's line, whatever the rows have.
+  rows = each("", "A,A,A", "A")
+  expect complaint(() => read_closures("\n{headings.join(",")}\n{rows}"))
+    == "scenarios 2: \"{unicode.trim(further)}\" wouldn't be read; each closed road needs its own row"
+}
+
+test "other headings are still ignored, and only the scenarios file has closed roads" {
+  heading = each("closed", "road_closed", "why closed_road", "scenario_2", "-", "_")
+  expect read_closures("scenario,closed_road,{heading}\nflood,A,B").scenarios[0].closed_roads
+    == Set.of([0])
+  expect read_limit("closed_road_2,max_extra_beds_2", "x,1") == read_limit("note", "")
+}
