@@ -33,6 +33,11 @@ Each is UTF-8 CSV with a header. Columns may be in any order, and others are ign
 Count each bed and each person in just one column. `both` means accessible and powered. Every place
 has to be on a road, so list one that has no roads as a road from itself to itself.
 
+Headings match whatever their case, spaces, hyphens and underscores, so `Max extra beds` is
+`max_extra_beds`. Two that match a column that's read are refused. So is any further heading in the
+scenarios file that begins with `closed_road`, such as `Closed road 2`, since each closed road needs
+its own row.
+
 A quoted cell may have line breaks, as an address does. But two stray quote marks, such as ditto
 marks, would join rows into one. So a row or header that runs over several lines is refused if its
 cells hold, between them, at least as many commas as there are between the header's columns.

@@ -107,7 +107,7 @@ fn read_households(text: Str, places: Names) -> List<Household> {
 // Each row closes one road. A row with no road declares a scenario and closes nothing.
 fn read_scenarios(text: Str, road_names: Names) -> List<Scenario> {
   var names = Names {}, scenarios = List<Scenario>()
-  for row in sheet.rows(text, ["scenario", "closed_road"]) {
+  for row in sheet.rows(text, ["scenario", "closed_road"], one_per_row: "closed_road") {
     // It may be another road, and ignoring that would send households along it.
     if row.stray is some(cell) {
       fail row.mistake("\"{cell}\" has no heading; give each closed road a row of its own")

@@ -19,6 +19,11 @@ fn key_of(name: Str) -> Text {
   unicode.name_key(unicode.words(visible).join(" "))
 }
 
+// A heading also ignores whether anything parts its words.
+fn heading_key(heading: Str) -> Text {
+  key_of(heading).replace(" ", "").replace("-", "").replace("_", "")
+}
+
 // One row's cells, trimmed, by column name.
 pub type Row {
   line: Int,
@@ -27,19 +32,26 @@ pub type Row {
 }
 
 // Returns the rows that aren't blank. The header must have `columns` and may have `optional` ones.
-// Any others are ignored.
-pub fn rows(text: Str, columns: [Str], optional: [Str] = []) -> List<Row> {
-  parse(text, columns, optional) catch csv.ParseError(e) {
+// Any others are ignored, unless they begin like the column `one_per_row`.
+pub fn rows(
+  text: Str,
+  columns: [Str],
+  optional: [Str] = [],
+  one_per_row: Str? = none,
+) -> List<Row> {
+  parse(text, columns, optional, one_per_row) catch csv.ParseError(e) {
     fail Mistake { line: e.line, message: "{e.kind.message()}" }
   }
 }
 
-fn parse(text: Str, required: [Str], optional: [Str]) -> List<Row> {
+fn parse(text: Str, required: [Str], optional: [Str], one_per_row: Str?) -> List<Row> {
   // A named reader won't do, since it refuses a repeated heading even if that column is ignored.
   var reader = csv.reader(text, ',')
-  headings = if reader.next() { reader.row.map(heading => key_of(heading)) } else { [] }
+  headings = if reader.next() { copy reader.row } else { [] }
   refuse_if_joined(reader, headings.size)
   positions = find_columns(headings, required, optional, reader.line)
+  if one_per_row is some(column) { refuse_more_like(column, headings, reader.line) }
+  has_heading = headings.map(heading => not key_of(heading).is_empty())
 
   var found = List<Row>()
   while reader.next() {
@@ -51,7 +63,7 @@ fn parse(text: Str, required: [Str], optional: [Str]) -> List<Row> {
 
     var cells = Map<Text, Text>()
     for column, at in positions { cells[column] = unicode.trim(reader.row[at]) }
-    found.push(Row { line: reader.line, cells, stray: find_stray(headings, reader.row) })
+    found.push(Row { line: reader.line, cells, stray: find_stray(has_heading, reader.row) })
   }
 
   found
@@ -68,13 +80,15 @@ fn refuse_if_joined(reader: csv.Reader, columns: Int) {
 }
 
 fn find_columns(headings: [Text], required: [Str], optional: [Str], line: Int) -> Map<Text, Int> {
+  keys = headings.map(heading => heading_key(heading))
   var positions = Map<Text, Int>()
   for column in required + optional {
-    if headings.count(heading => heading == column) > 1 {
+    wanted = heading_key(column)
+    if keys.count(key => key == wanted) > 1 {
       fail Mistake { line, message: "two columns are named \"{column}\"" }
     }
 
-    if headings.find_where(heading => heading == column) is some(at) {
+    if keys.find_where(key => key == wanted) is some(at) {
       positions[column] = at
     } else if required.has(column) {
       message = "there's no column \"{column}\"; the header should be {required.join(",")}"
@@ -85,10 +99,22 @@ fn find_columns(headings: [Text], required: [Str], optional: [Str], line: Int) -
   positions
 }
 
+// Refuses a heading such as "closed_road_2", since its cells were meant to be read.
+fn refuse_more_like(column: Str, headings: [Text], line: Int) {
+  wanted = heading_key(column)
+  for heading in headings {
+    key = heading_key(heading)
+    if key == wanted or not key.starts_with(wanted) { continue }
+    typed = printf.replace_control_chars(unicode.trim(heading))
+    message = "\"{typed}\" wouldn't be read; each {column.replace("_", " ")} needs its own row"
+    fail Mistake { line, message }
+  }
+}
+
 // The first column doesn't count, since some programs number the rows there.
-fn find_stray(headings: [Text], cells: [Text]) -> Text? {
+fn find_stray(has_heading: [Bool], cells: [Text]) -> Text? {
   for at in 1..cells.size {
-    if headings[at].is_empty() and not key_of(cells[at]).is_empty() {
+    if not has_heading[at] and not key_of(cells[at]).is_empty() {
       return printf.replace_control_chars(unicode.trim(cells[at]))
     }
   }
