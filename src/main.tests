@@ -1046,3 +1046,71 @@ test "addresses, commas and headings as people write them are read" with scenari
     expect run_command("r s h c") == CommandResult { stdout }
   })
 }
+
+test "Turkish names match in capitals" with scenarios {
+  stdout = """
+    == Fırtına ==
+    Closed roads: Lane, Ford
+
+    Placed
+      Ash goes to Hall
+        beds: 1 standard
+        route: Home -[Quay]-> İzmir -[Ridge]-> Kadıköy -[Pass]-> Hill (6 km)
+
+    Capacity left  standard  accessible  powered  accessible+powered    pets
+      Hall           3 of 4      0 of 0   0 of 0              0 of 0  0 of 0
+
+    == Summary ==
+    Households (people)  placed  turned away  cut off
+      Fırtına             1 (1)        0 (0)    0 (0)
+
+    """
+
+  expect_output(
+    roads: "Lane,Home,Hill,1 Ford,Home,Hill,2 Quay,Home,İzmir,1 Ridge,İZMİR,Kadıköy,2 Pass,KADIKÖY,Hill,3",
+    shelters: "Hall,Hill,4,0,0,0,0",
+    households: "Ash,Home,1,0,0,0,0",
+    closures: "Fırtına,Lane FIRTINA,Ford",
+    stdout: stdout,
+  )
+}
+
+test "apostrophes and hyphens that look the same match, but accents don't" with scenarios {
+  stdout = """
+    == calm ==
+    Closed roads: none
+
+    Placed
+      Ash goes to Hall
+        beds: 1 standard
+        route: Home -[Lane]-> St John's -[Ford]-> Mid-Town -[Quay]-> Hill (6 km)
+
+    Capacity left  standard  accessible  powered  accessible+powered    pets
+      Hall           3 of 4      0 of 0   0 of 0              0 of 0  0 of 0
+
+    == Summary ==
+    Households (people)  placed  turned away  cut off
+      calm                1 (1)        0 (0)    0 (0)
+
+    """
+
+  with_three_roads(() => {
+    write_rows("r", "road,from,to,km", [
+      "Lane,Home,St John's,1",
+      "Ford,St John’s,Mid-Town,2",
+      "Quay,Mid\u{2011}Town,Hill,3",
+      "Ridge,Home,Pena,1",
+      "Pass,Peña,Hill,1",
+    ])
+
+    expect run_command("r s h c") == CommandResult { stdout }
+  })
+}
+
+test "a household that only differs by its apostrophe is listed twice" with scenarios {
+  with_files(() => {
+    households = "O'Neil,Home,1,0,0,0,0 O’Neil,Home,1,0,0,0,0"
+    write_files("Lane,Home,Hill,1", "Hall,Hill,4,0,0,0,0", households, "calm,")
+    expect run_command("r s h c") == refusal(`h: line 3: household "O’Neil" is listed twice`)
+  })
+}
