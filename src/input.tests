@@ -98,10 +98,20 @@ test "a space that only looks the same doesn't split a scenario or a place" {
 fn retyped(edit rng: random.Rng, name: Str) -> Text {
   spaces = [" ", "  ", "\t", "\r\n", "\u{a0}", "\u{202f}", "\u{3000}"]
   unseen = ["\u{ad}", "\u{200b}", "\u{200d}", "\u{200e}", "\u{202c}", "\u{2060}", "\u{feff}"]
+  alike: List<List<Str>> = [
+    ["i", "I", "ı", "İ", "I\u{307}", "i\u{307}"],
+    ["'", "‘", "’"],
+    ["-", "\u{2010}", "\u{2011}", "\u{2012}", "\u{2013}", "\u{2014}"],
+  ]
+
   var text = ""
   for c in " {name} ".chars {
     if rng.below(4) == 0 { text.add(unseen[rng.below(unseen.size)]) }
-    letter = if rng.below(2) == 0 { "{c}" } else { unicode.nfd(unicode.upper("{c}")) }
+    var letter = if rng.below(2) == 0 { "{c}" } else { unicode.nfd(unicode.upper("{c}")) }
+    if alike.first_where(forms => forms.has("{c}")) is some(forms) {
+      letter = forms[rng.below(forms.size)]
+    }
+
     text.add(if c == ' ' { spaces[rng.below(spaces.size)] } else { letter })
   }
 
@@ -110,7 +120,22 @@ fn retyped(edit rng: random.Rng, name: Str) -> Text {
 
 test "names that read alike are one name, in every file, and no others are" (seed: u64) {
   var rng = random.new(seed)
-  names = ["Old Town", "OldTown", "Old Tówn", "Old Town 2"]
+  names = [
+    "Old Town",
+    "OldTown",
+    "Old Tówn",
+    "Old Town 2",
+    "Old-Town",
+    "Old'Town",
+    "Old_Town",
+    "Old\u{2015}Town",
+    "Old`Town",
+    "Işık",
+    "Isık",
+    "Işík",
+    "Iżmir",
+    "Izmir",
+  ]
   var roads = "road,from,to,km", closures = "{retyped(edit rng, "scenario")},closed_road"
   var rows = "place,standard,accessible,powered,both,pets,shelter,household"
   for at, name in names {
@@ -128,8 +153,14 @@ test "names that read alike are one name, in every file, and no others are" (see
     expect region.scenarios[at].closed_roads == Set.of([at])
   }
 
-  twice = List.filled_by(2, _ => "{retyped(edit rng, names[0])},Hill,1,0,0,0,0").join("\n")
-  expect complaint(() => read_rows(households: twice)).ends_with("is listed twice")
+  for name in names {
+    both = List.filled_by(2, _ => retyped(edit rng, name))
+    twice = both.map(typed => "{typed},Hill,1,0,0,0,0").join("\n")
+    expect complaint(() => read_rows(households: twice)).ends_with("is listed twice")
+    expect complaint(() => read_rows(shelters: twice)).ends_with("is listed twice")
+    expect complaint(() => read_rows(roads: both.map(typed => "{typed},x,y,1").join("\n")))
+      .ends_with("is listed twice")
+  }
 }
 
 fn read_closures(scenarios: Str) -> Region {

@@ -92,3 +92,20 @@ test "a row over several lines is read if it has too few commas to hide another"
 test "a row on one line may have any number of commas" {
   expect rows("a,b\n1,\"mud, rocks, trees\"", ["b"])[0].text("b") == "mud, rocks, trees"
 }
+
+test "any name matches its capitals and small letters, by Turkish rules or the usual ones" (
+  typed: Text,
+) {
+  name = "{typed}{each("", "i", "I", "ı", "İ", "İ\u{323}", "ı\u{301}")}"
+  turkish_upper = unicode.upper(name.replace("i", "İ"))
+  turkish_lower = unicode.lower(name.replace("İ", "i").replace("I", "ı"))
+  for other in [
+    unicode.upper(name),
+    unicode.lower(name),
+    unicode.nfd(name),
+    turkish_upper,
+    turkish_lower,
+  ] {
+    expect key_of(other) == key_of(name)
+  }
+}
