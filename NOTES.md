@@ -29,6 +29,7 @@
     changes nothing.
 15. A row that's typed in full on its own line is read, or the file is refused. It's never lost
     inside another row.
+16. Names that match are one name in all four files.
 
 ## Other rules that a user would notice
 - A special bed may be lent while someone who needs one is unplaced for another reason, such as a
@@ -64,9 +65,7 @@
   kinds. A bed that's only lent isn't named as a lack, since its borrower would swap.
 - A reason doesn't repeat itself: one missing powered bed isn't also given as one missing bed.
 - A shelter at a household's own place can always be reached.
-- Names match whatever their case, the kind and number of spaces between their words, and any
-  invisible characters. Spaces around a cell are dropped. A road, shelter or household can't be
-  listed twice.
+- Spaces around a cell are dropped.
 - In the scenarios file, a cell with no heading is refused unless it's empty or in the first column,
   since it may be a road that was meant to be closed.
 - An empty count is refused, and isn't taken for 0. So is a household with no people, or a scenarios

@@ -42,6 +42,12 @@ A quoted cell may have line breaks, as an address does. But two stray quote mark
 marks, would join rows into one. So a row or header that runs over several lines is refused if its
 cells hold, between them, at least as many commas as there are between the header's columns.
 
+Names match in all four files whatever their case, the kind and number of spaces between their words,
+and any invisible characters. i, I, ı and İ count as one letter, ‘ and ’ match ', and the hyphens and
+dashes U+2010 to U+2014 match -. Other accents and marks make a different name, as in `Pena` and
+`Peña`. A name prints as it was first spelled. A road, shelter or household that matches an earlier
+one is refused as listed twice.
+
 **Check how places and scenarios are spelled,** since a misspelling isn't always refused. In the
 roads file it makes a new place, so the road doesn't join the one that you meant, and households may
 be sent the long way or look cut off. In the scenarios file it makes a second scenario, and each of
