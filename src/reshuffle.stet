@@ -157,6 +157,9 @@ type Search {
   moves: List<Move> = [],
   steps_left: Int = 0,
   was_cut_short: Bool = false,
+  first_room: [Counts],  // `room` as it was before anyone arrived or moved.
+  // Where that had room, for each kind that's been tried.
+  first_fits: Map<Counts, List<Int>> = Map(),
 }
   claim are_allowed(@moves, @terms)
   claim every groups in @movable {
@@ -179,7 +182,14 @@ fn Search.new(packing: Packing, terms: Terms) -> Search {
     movable.push(groups)
   }
 
-  Search { terms, neighbors: packing.problem.neighbors, room: packing.room, firm_room, movable }
+  Search {
+    terms,
+    neighbors: packing.problem.neighbors,
+    room: packing.room,
+    firm_room,
+    movable,
+    first_room: packing.room,
+  }
 }
 
 // This and the methods below return true as soon as no shelter is overfilled, with `moves` saying
@@ -227,6 +237,7 @@ fn Search.relieve(edit self, start: Int, effort: Effort) -> Bool {
   for at in 0..@movable[shelter].size {
     invariant @room == old @room and @moves == old @moves
 
+    if @is_spent() { break }
     Group { people, count } = @movable[shelter][at]
     @steps_left -= 1
 
@@ -263,11 +274,18 @@ fn Search.send_away(edit self, people: Counts, from: Int, start: Int, effort: Ef
     return false
   }
 
+  // Most of a long search ends here, and the loop below would only count its steps.
+  if @was_cut_short and @is_dead_end(people, from, effort) {
+    @steps_left -= @neighbors[from].size
+    return false
+  }
+
   @room[from] = @room[from].plus(people)
   spec after_leaving = @room
   for next in 0..@neighbors[from].size {
     invariant @room == after_leaving and @moves == old @moves
 
+    if @is_spent() { break }
     to = @neighbors[from][next]
     @steps_left -= 1
     if not @terms.fits(people, @firm_room[to]) { continue }
@@ -286,6 +304,25 @@ fn Search.send_away(edit self, people: Counts, from: Int, start: Int, effort: Ef
 
   @room[from] = @room[from].minus(people)
   false
+}
+
+// Whether the steps have run out, and that has been noted.
+fn Search.is_spent(self) -> Bool { @steps_left <= 0 and @was_cut_short }
+
+// Whether the effort lets these people move to no other shelter.
+fn Search.is_dead_end(edit self, people: Counts, from: Int, effort: Effort) -> Bool {
+  if @moves.size == effort.moves { return true }
+  if effort.knock_ons > 0 { return false }
+
+  // A shelter only has room if it had at first, or if somebody has left it.
+  first_fits = @first_fits.get_or_insert_by(people, () => {
+    List
+      .filled_by(@first_room.size, at => Int(at))
+      .filter(at => @terms.fits(people, @first_room[at]))
+  })
+
+  not first_fits.any(to => to != from and @terms.fits(people, @room[to]))
+    and not @moves.any(move => move.from != from and @terms.fits(people, @room[move.from]))
 }
 
 fn Search.find_overfilled(self, start: Int) -> Int? {

@@ -145,3 +145,24 @@ test "a search finds room or says that it gave up, wherever it's cut short" (see
     }
   })
 }
+
+test "after any moves, a dead end is just where no other shelter has room" (seed: u64) {
+  var rng = random.new(seed)
+  no_knock_ons = Effort { moves: 9, knock_ons: 0, steps: 99 }
+  for_each_newcomer(seed, (packing, newcomer, terms) => {
+    shelters = List.filled_by(packing.room.size, shelter => Int(shelter))
+    var search = Search(packing, terms)
+    search.arrive(packing.people(newcomer), rng.below(shelters.size))
+    for party, place in packing.shelter_of {
+      from = place else continue
+      people = packing.people(party)
+      has_way_out = shelters.any(to => to != from and terms.fits(people, search.room[to]))
+      expect search.is_dead_end(people, from, no_knock_ons) == not has_way_out
+
+      to = rng.below(shelters.size)
+      search.room[from] = search.room[from].plus(people)
+      search.arrive(people, to)
+      search.moves.push(Move { people, from, to })
+    }
+  })
+}
