@@ -73,8 +73,7 @@ fn read_region(options: Options) -> Region {
   )
 }
 
-fn audited_plan(region: Region, scenario: Scenario) -> Plan {
-  made = plan.make(region, scenario)
+fn audited(region: Region, scenario: Scenario, take made: Plan) -> Plan {
   audit.check(region, scenario, made) catch fault {
     panic("a plan broke a rule, which is a bug: {fault.name}")
   }
@@ -86,7 +85,7 @@ fn print_plans(region: Region) {
   io.with_stdout(add => {
     var summary = report.Summary()
     for scenario in region.scenarios {
-      made = audited_plan(region, scenario)
+      made = audited(region, scenario, plan.make(region, scenario))
       report.write_plan(region, scenario, made, text => add(text))
       summary.add(region, scenario, made)
     }
@@ -100,16 +99,16 @@ fn print_supplies(region: Region, pack: Pack) {
 
   var before = report.Summary(), shortfalls = List<Shortfall>()
   for scenario in region.scenarios {
-    made = audited_plan(region, scenario)
+    made = audited(region, scenario, plan.make(region, scenario))
     before.add(region, scenario, made)
     shortfalls.push(Shortfall(region, made))
   }
 
-  list = supplies.find(region, shortfalls, pack)
+  list = supplies.find(region, edit shortfalls, pack)
   supplied = supplies.added_to(region, list)
   var after = report.Summary(), still_unplaced = ""
-  for scenario in region.scenarios {
-    made = audited_plan(supplied, scenario)
+  for at, scenario in region.scenarios {
+    made = audited(supplied, scenario, shortfalls[at].plan_for(supplied, scenario))
     audit.check_supplies(supplied, list, scenario, made) catch fault {
       panic("the supplies broke a rule, which is a bug: {fault.name}")
     }

@@ -23,15 +23,20 @@ type Group = with_needs | without_needs
 
 fn Group.has(self, people: Counts) -> Bool { people.has_needs() == (self is :with_needs) }
 
+// Plans are kept for the report while they have no more households than this between them. A
+// city's would take too much memory.
+const max_kept_households = 250_000
+
 // All that a pass needs to know of a plan.
 pub type Shortfall {
   capacities: List<Counts>,  // The shelters as they were for the plan.
   turned_away: List<Int>,
   guests: List<Counts>,             // Each shelter's people and pets.
   guests_with_needs: List<Counts>,  // The same, for just the households with needs.
+  kept: Plan?,
 }
 
-pub fn Shortfall.new(region: Region, made: Plan) -> Shortfall {
+pub fn Shortfall.new(region: Region, take made: Plan) -> Shortfall {
   var turned_away = List<Int>(), guests = nothing(region), guests_with_needs = nothing(region)
   for number, Household { people, .. } in region.households {
     match made.outcomes[number] {
@@ -46,7 +51,17 @@ pub fn Shortfall.new(region: Region, made: Plan) -> Shortfall {
     }
   }
 
-  Shortfall { capacities: capacities_of(region), turned_away, guests, guests_with_needs }
+  is_small = region.households.size * region.scenarios.size <= max_kept_households
+  kept = if is_small { some(made) } else { none }
+  Shortfall { capacities: capacities_of(region), turned_away, guests, guests_with_needs, kept }
+}
+
+// The same shelters always give the same plan, and making one can take seconds.
+fn Shortfall.is_for(self, supplied: Region) -> Bool { @capacities == capacities_of(supplied) }
+
+// The plan for this shortfall's scenario. It's only made again if it has to be.
+pub fn Shortfall.plan_for(self, supplied: Region, scenario: Scenario) -> Plan {
+  if @is_for(supplied) and @kept is some(made) { made } else { plan.make(supplied, scenario) }
 }
 
 fn capacities_of(region: Region) -> List<Counts> {
@@ -58,8 +73,8 @@ fn nothing(region: Region) -> List<Counts> { region.shelters.map(_ => Counts {})
 // How many standard beds come in a pack.
 pub type Pack = Int where 1 <= it <= 1000
 
-// `shortfalls` is each scenario's, without supplies.
-pub fn find(region: Region, take shortfalls: List<Shortfall>, pack: Pack = 1) -> List<Counts> {
+// `shortfalls` is each scenario's, without supplies at first, and with the list at the end.
+pub fn find(region: Region, edit shortfalls: List<Shortfall>, pack: Pack = 1) -> List<Counts> {
   claim rules.keeps_limits(region, result), rules.is_in_packs(region, result, pack)
 
   order = List.filled_by(shortfalls.size, at => Int(at)).sorted_by(at => {
@@ -80,8 +95,9 @@ pub fn packs_never_give_less(
 ) -> ProofOnly<Bool> {
   claim result
 
-  in_packs = find(region, shortfalls, pack)
-  singly = find(region, shortfalls)
+  var first = copy shortfalls, second = copy shortfalls
+  in_packs = find(region, edit first, pack)
+  singly = find(region, edit second)
   proof_only(rules.gives_no_less(in_packs, singly))
 }
 
@@ -144,9 +160,7 @@ fn pass(
   for at in order {
     scenario = region.scenarios[at]
     supplied = added_to(region, list)
-
-    // The same shelters always give the same plan, and a city's takes seconds.
-    if latest[at].capacities != capacities_of(supplied) {
+    if not latest[at].is_for(supplied) {
       latest[at] = Shortfall(supplied, plan.make(supplied, scenario))
     }
 

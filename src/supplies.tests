@@ -4,9 +4,13 @@ import ./drawn
 import ./fixtures { counts, valley }
 import ./model
 
+fn shortfalls_of(region: Region) -> List<Shortfall> {
+  region.scenarios.map(scenario => Shortfall(region, plan.make(region, scenario)))
+}
+
 fn list_for(region: Region, pack: Pack = 1) -> List<Counts> {
-  shortfalls = region.scenarios.map(scenario => Shortfall(region, plan.make(region, scenario)))
-  find(region, shortfalls, pack)
+  var shortfalls = shortfalls_of(region)
+  find(region, edit shortfalls, pack)
 }
 
 // Everyone is in one place. There's a word for each shelter and each household, and a dash is a
@@ -100,6 +104,19 @@ test "a list in packs passes the audit too, and gives no shelter less" (seed: u6
   check_supplies(region, pack)
   singly = list_for(region)
   for at, extra in list_for(region, pack) { expect extra.minus(singly[at]).is_real() }
+}
+
+test "a plan that's kept is only used for the shelters that it was made for" (seed: u64) {
+  region = drawn.for_supplies(drawn.small_region(seed), seed)
+  var shortfalls = shortfalls_of(region)
+  supplied = added_to(region, find(region, edit shortfalls, pack: 2))
+  for at, scenario in region.scenarios {
+    expect shortfalls[at].is_for(supplied)
+    expect shortfalls[at].plan_for(supplied, scenario) == plan.make(supplied, scenario)
+    expect shortfalls[at].plan_for(region, scenario) == plan.make(region, scenario)
+    expect Shortfall { ..shortfalls[at], kept: none }.plan_for(supplied, scenario)
+      == plan.make(supplied, scenario)
+  }
 }
 
 // The rest is a slow model of the list, from the ticket's words. Only the plans are the program's.
