@@ -17,6 +17,7 @@ import ./trade
 pub data Allocation {
   shelter_of: List<Int?>,  // For each party.
   doubts: List<Int>,       // The unplaced parties that a longer search might have found room for.
+  trades: Int,             // How many searches went on to `trade`, which is the slow kind.
 }
 
 // After this many searches have given up, a round makes only quick ones. Otherwise a crowded
@@ -67,10 +68,10 @@ pub fn solve(take problem: Problem, patience: Int = max_fruitless_searches) -> A
 
   // A doubt lasts until the party is placed. A later search may well find that there's no room, but
   // only because those who ranked lower have taken it.
-  var doubted = settle(edit packing, with_needs, :no_spilling, patience)
-  doubted.add_all(admit_with_spilling(edit packing, with_needs, patience))
-  doubted.add_all(admit_the_rest(edit packing, with_needs, without_needs, patience))
-  doubts = queue.filter(party => packing.shelter_of[party] is none and doubted.has(party))
+  var tally = settle(edit packing, with_needs, :no_spilling, patience)
+  tally.add(admit_with_spilling(edit packing, with_needs, patience))
+  tally.add(admit_the_rest(edit packing, with_needs, without_needs, patience))
+  doubts = queue.filter(party => packing.shelter_of[party] is none and tally.doubts.has(party))
   prove every party in 0..packing.shelter_of.size {
     with_needs.has(party) == is_with_needs(district, party)
   }
@@ -83,7 +84,15 @@ pub fn solve(take problem: Problem, patience: Int = max_fruitless_searches) -> A
     fairness.leaving_frees_room(district, packing.shelter_of, district.parties[party].people)
   }
 
-  Allocation { shelter_of: packing.shelter_of, doubts }
+  Allocation { shelter_of: packing.shelter_of, doubts, trades: tally.trades }
+}
+
+// Every party that was in doubt at any of its turns, and how many searches went on to `trade`.
+type Tally { doubts: Set<Int> = Set(), trades: Int = 0 }
+
+fn Tally.add(edit self, other: Tally) {
+  @doubts.add_all(other.doubts)
+  @trades += other.trades
 }
 
 // Nobody outside the queue has a place.
@@ -113,8 +122,8 @@ spec fn are_those_without_needs(problem: Problem, queue: [Int]) -> Bool {
   every party in 0..problem.parties.size { queue.has(party) == not is_with_needs(problem, party) }
 }
 
-// Round 2, in which those who would borrow the fewest beds go first. Returns the doubts.
-fn admit_with_spilling(edit packing: Packing, with_needs: [Int], patience: Int) -> Set<Int> {
+// Round 2, in which those who would borrow the fewest beds go first.
+fn admit_with_spilling(edit packing: Packing, with_needs: [Int], patience: Int) -> Tally {
   proved require packing.overfills_none(), places_only(packing, with_needs)
   claim packing.problem == old packing.problem, packing.overfills_none()
   claim places_only(packing, with_needs),
@@ -122,17 +131,17 @@ fn admit_with_spilling(edit packing: Packing, with_needs: [Int], patience: Int) 
   claim swap.misses_none(packing, :any_bed)
 
   queue = with_needs.sorted_by(party => packing.people(party).standard)
-  var doubts = Set<Int>()
+  var tally = Tally {}
 
   // This ends because each reclaim places one more party that has no member without needs, and such
   // a party never loses its place.
   loop {
-    doubts.add_all(settle(edit packing, queue, :any_bed, patience))
+    tally.add(settle(edit packing, queue, :any_bed, patience))
 
     // Swaps wait for any reclaim, or they'd decide which of two like parties is turned out.
     if try_reclaim(edit packing, queue) { continue }
     shorten_trips(edit packing, queue, :any_bed)
-    if not try_reclaim(edit packing, queue) { return doubts }
+    if not try_reclaim(edit packing, queue) { return tally }
   }
 }
 
@@ -197,13 +206,13 @@ fn find_reclaim(packing: Packing, queue: [Int]) -> (Int, Int)? {
 }
 
 // Round 3. It may move households with needs, unless that would leave the beds shared out in a way
-// that's unfair to one that was turned away. Returns the doubts.
+// that's unfair to one that was turned away.
 fn admit_the_rest(
   edit packing: Packing,
   with_needs: [Int],
   without_needs: [Int],
   patience: Int,
-) -> Set<Int> {
+) -> Tally {
   proved require packing.overfills_none()
   proved require are_those_without_needs(packing.problem, without_needs)
   proved require every party, place in packing.shelter_of {
@@ -218,19 +227,19 @@ fn admit_the_rest(
   claim withholds_none(packing.problem, needs_only(packing.problem, packing.shelter_of), with_needs)
 
   var trial = packing
-  doubts = settle(edit trial, without_needs, :any_bed, patience)
+  tally = settle(edit trial, without_needs, :any_bed, patience)
   shorten_trips(edit trial, without_needs, :any_bed)
   if is_fair(trial, with_needs, without_needs) {
     packing = trial
-    return doubts
+    return tally
   }
 
-  fallback_doubts = settle(edit packing, without_needs, :needs_stay, patience)
+  fallback = settle(edit packing, without_needs, :needs_stay, patience)
   shorten_trips(edit packing, without_needs, :needs_stay)
 
   // This is fair because those with needs are just where round 2 left them.
   prove needs_only(packing.problem, packing.shelter_of) == old packing.shelter_of
-  fallback_doubts
+  fallback
 }
 
 // Whether no unplaced party with needs has an easy way in, if those without needs give way.
@@ -269,19 +278,20 @@ fn is_fair(take packing: Packing, with_needs: [Int], without_needs: [Int]) -> Bo
 }
 
 // Admits parties and tidies until nothing changes, since any move can open a way in for a party
-// whose search gave up. Returns every party that was in doubt at any of its turns.
-fn settle(edit packing: Packing, queue: [Int], terms: Terms, take patience: Int) -> Set<Int> {
+// whose search gave up.
+fn settle(edit packing: Packing, queue: [Int], terms: Terms, take patience: Int) -> Tally {
   proved require packing.overfills_none()
   claim packing.follows(old packing, queue, terms)
   claim if terms.may_spill { overlooks_none(packing, queue) }
 
   everyone = ranked(packing)
-  var doubts = Set<Int>()
+  var tally = Tally {}
   loop {
     pass = admit_each(edit packing, queue, terms, edit patience)
-    doubts.extend(pass.doubts)
+    tally.doubts.extend(pass.doubts)
+    tally.trades += pass.trades
     has_moved = tidy.improve(edit packing, everyone, terms)
-    if not pass.has_admitted and not has_moved { return doubts }
+    if not pass.has_admitted and not has_moved { return tally }
   }
 }
 
@@ -298,7 +308,7 @@ fn shorten_trips(edit packing: Packing, queue: [Int], terms: Terms) {
   while swap.improve(edit packing, terms) { _ = settle(edit packing, queue, terms, patience: 0) }
 }
 
-type Pass { has_admitted: Bool = false, doubts: List<Int> = [] }
+type Pass { has_admitted: Bool = false, doubts: List<Int> = [], trades: Int = 0 }
 
 // Offers each unplaced party a place, in turn.
 fn admit_each(edit packing: Packing, queue: [Int], terms: Terms, edit patience: Int) -> Pass {
@@ -325,7 +335,7 @@ fn admit_each(edit packing: Packing, queue: [Int], terms: Terms, edit patience: 
     }
 
     verdict = if patience > 0 {
-      search(packing, party, terms)
+      search(packing, party, terms, edit pass.trades)
     } else {
       reshuffle.find_quickly(packing, party, terms)
     }
@@ -349,12 +359,11 @@ fn admit_each(edit packing: Packing, queue: [Int], terms: Terms, edit patience: 
 }
 
 // Rule 4 is at stake for a party with needs, so it gets a second kind of search.
-fn search(packing: Packing, party: Int, terms: Terms) -> reshuffle.Verdict {
+fn search(packing: Packing, party: Int, terms: Terms, edit trades: Int) -> reshuffle.Verdict {
   verdict = reshuffle.find(packing, party, terms)
-  if verdict is :gave_up
-      and packing.people(party).has_needs()
-      and trade.find(packing, party, terms) is some(opening) {
-    return :found(opening)
+  if verdict is :gave_up and packing.people(party).has_needs() {
+    trades += 1
+    if trade.find(packing, party, terms) is some(opening) { return :found(opening) }
   }
 
   verdict

@@ -46,6 +46,14 @@ test "a search that gives up leaves a doubt, and one that finishes doesn't" {
   expect solve(problem("aaaaa ".repeat(3), "aa ".repeat(8))).doubts == []
 }
 
+test "the slow searches are counted, and only a household with needs gets one" {
+  // The first pair that's left out gets one at each turn, and has two turns in round 1 and one in
+  // round 2.
+  expect solve(problem("aaaaa ".repeat(20), "aa ".repeat(42))).trades == 3
+  expect solve(problem("sssss ".repeat(20), "ss ".repeat(42))).trades == 0
+  expect solve(problem("b a", "a p")).trades == 0
+}
+
 test "a household that ranks lower doesn't take room that many moves would make" {
   // All but the last household fit exactly, and only trades find room for the 17th.
   shelters = "ssssssaabdd sssaapbdd sssaap sssssssaaabbbdd ssssaapd sssssaapbdd"
@@ -179,7 +187,7 @@ fn World.chosen(self, is_chosen: fn(Int) -> Bool) -> List<Counts> {
 
 test "no arrangement at all has room for a household that's turned away" (seed: u64) {
   world = small_world(seed)
-  Allocation { shelter_of, doubts } = world.solve()
+  Allocation { shelter_of, doubts, .. } = world.solve()
   for at, shelter in world.shelters {
     expect model.can_house(shelter, world.chosen(party => shelter_of[party] == at))
   }
@@ -201,7 +209,7 @@ test "when searches give up early, everyone who'd still fit is in doubt" (seed: 
   var rng = random.new(seed)
   for _ in 0..50 {
     world = small_world(rng.next())
-    Allocation { shelter_of, doubts } =
+    Allocation { shelter_of, doubts, .. } =
       solve(village(world.shelters, world.households), patience: 0)
     placed = world.chosen(party => shelter_of[party] is not none)
     for party, people in world.households {
@@ -247,7 +255,7 @@ test "where there's room for everyone, each household is placed or in doubt" (se
 
   // Latecomers rank last in their round, and use up any room that a search missed.
   latecomer = counts(if seed % 2 == 0 { "s" } else { "sssa" })
-  Allocation { shelter_of, doubts } =
+  Allocation { shelter_of, doubts, .. } =
     World { ..world, households: world.households + List.filled(4, latecomer) }.solve()
 
   for party, people in world.households {
@@ -266,7 +274,7 @@ test "that's so when homes are apart and households swap, even if searches give 
   var district = Problem { ..village(world.shelters, world.households), meters }
   for home, edit party in district.parties { party.home = home }
 
-  Allocation { shelter_of, doubts } = solve(district, patience: 0)
+  Allocation { shelter_of, doubts, .. } = solve(district, patience: 0)
   for party, place in shelter_of { expect (place is none) == doubts.has(party) }
 }
 
