@@ -73,18 +73,91 @@ fn nothing(region: Region) -> List<Counts> { region.shelters.map(_ => Counts {})
 // How many standard beds come in a pack.
 pub type Pack = Int where 1 <= it <= 1000
 
+// A list that's only just big enough makes every plan slow, and now and then one misses somebody.
+// Each miss adds a little, and then every scenario has to be planned again. So once a large
+// region's passes have taken many slow searches, they hurry. Only tests change the limits.
+pub type Pace {
+  min_households: Int = 1000,  // A smaller region never hurries.
+  trades_left: Int = 100,      // This many take a few seconds. Most regions need none.
+  is_hurried: Bool = false,
+}
+
+fn Pace.should_start_hurrying(self, region: Region) -> Bool {
+  not @is_hurried and @trades_left <= 0 and region.households.size >= @min_households
+}
+
 // `shortfalls` is each scenario's, without supplies at first, and with the list at the end.
-pub fn find(region: Region, edit shortfalls: List<Shortfall>, pack: Pack = 1) -> List<Counts> {
+pub fn find(
+  region: Region,
+  edit shortfalls: List<Shortfall>,
+  pack: Pack = 1,
+  first_pace: Pace = Pace {},
+) -> List<Counts> {
   claim rules.keeps_limits(region, result), rules.is_in_packs(region, result, pack)
 
   order = List.filled_by(shortfalls.size, at => Int(at)).sorted_by(at => {
     -shortfalls[at].turned_away.sum(number => region.households[number].people.total())
   })
 
-  var list = nothing(region)
-  serve_all(edit list, edit shortfalls, region, order)
-  fill_packs(edit list, edit shortfalls, region, order, pack)
+  var pace = first_pace
+  var list = unrounded_list(edit shortfalls, edit pace, region, order)
+  fill_packs(edit list, edit shortfalls, edit pace, region, order, pack)
   list
+}
+
+fn unrounded_list(
+  edit latest: List<Shortfall>,
+  edit pace: Pace,
+  region: Region,
+  order: [Int],
+) -> List<Counts> {
+  claim rules.keeps_limits(region, result)
+
+  var list = nothing(region)
+  while not pace.is_hurried {
+    if not serve_more(edit list, edit latest, edit pace, region, order) { return list }
+  }
+
+  // Where space is limited, those with needs in every scenario still get it first.
+  if region.shelters.any(shelter => shelter.max_extra_beds is not none) {
+    while pass(edit list, edit latest, edit pace, region, order, :with_needs) {}
+  }
+
+  // What houses the worst scenario, with some to spare, usually houses the others at the first try.
+  serve_all(edit list, edit latest, edit pace, region, order.first_items(1))
+  list = with_spares(list, region)
+  serve_all(edit list, edit latest, edit pace, region, order)
+  list
+}
+
+const items_per_spare = 20
+
+// Counts each kind down the list, and adds a spare wherever a twentieth one is. A shelter with a
+// limit gets no spare beds, since somebody may yet need the space for another kind.
+fn with_spares(list: [Counts], region: Region) -> List<Counts> {
+  proved require rules.keeps_limits(region, list)
+  claim rules.keeps_limits(region, result), rules.gives_no_less(result, list)
+
+  var padded = copy list, so_far = Counts {}
+  for at, shelter in region.shelters {
+    spare = spares_for(so_far.plus(list[at])).minus(spares_for(so_far))
+    padded[at] = list[at].plus(
+      if shelter.max_extra_beds is none { spare } else { Counts { pets: spare.pets } }
+    )
+    so_far = so_far.plus(list[at])
+  }
+
+  padded
+}
+
+fn spares_for(items: Counts) -> Counts {
+  Counts {
+    standard: items.standard / items_per_spare,
+    accessible: items.accessible / items_per_spare,
+    powered: items.powered / items_per_spare,
+    both: items.both / items_per_spare,
+    pets: items.pets / items_per_spare,
+  }
 }
 
 // Rule 14, which compares two lists. This is only here to be proved.
@@ -106,6 +179,7 @@ pub fn packs_never_give_less(
 fn fill_packs(
   edit list: List<Counts>,
   edit latest: List<Shortfall>,
+  edit pace: Pace,
   region: Region,
   order: [Int],
   pack: Pack,
@@ -115,7 +189,9 @@ fn fill_packs(
   claim rules.gives_no_less(list, old list), pack > 1 or list == old list
 
   // This ends because there's only more to round if the passes have added something.
-  while round_up(edit list, region, pack) { serve_all(edit list, edit latest, region, order) }
+  while round_up(edit list, region, pack) {
+    serve_all(edit list, edit latest, edit pace, region, order)
+  }
 }
 
 // Returns whether anything was added.
@@ -136,22 +212,42 @@ fn rounded(extra: Counts, shelter: Shelter, pack: Pack) -> Counts {
 }
 
 // Makes passes until they add nothing.
-fn serve_all(edit list: List<Counts>, edit latest: List<Shortfall>, region: Region, order: [Int]) {
+fn serve_all(
+  edit list: List<Counts>,
+  edit latest: List<Shortfall>,
+  edit pace: Pace,
+  region: Region,
+  order: [Int],
+) {
   proved require rules.keeps_limits(region, list)
   claim rules.keeps_limits(region, list), rules.gives_no_less(list, old list)
 
   // This ends because a shelter only gets more of something while it's short of something, and it
   // can't be short of what it has enough of for the whole region.
-  loop {
-    if pass(edit list, edit latest, region, order, :with_needs) { continue }
-    if not pass(edit list, edit latest, region, order, :without_needs) { return }
-  }
+  while serve_more(edit list, edit latest, edit pace, region, order) {}
+}
+
+// Those without needs only get a pass if one for those with needs adds nothing. Returns whether
+// anything was added.
+fn serve_more(
+  edit list: List<Counts>,
+  edit latest: List<Shortfall>,
+  edit pace: Pace,
+  region: Region,
+  order: [Int],
+) -> Bool {
+  proved require rules.keeps_limits(region, list)
+  claim rules.keeps_limits(region, list), rules.gives_no_less(list, old list)
+
+  pass(edit list, edit latest, edit pace, region, order, :with_needs)
+    or pass(edit list, edit latest, edit pace, region, order, :without_needs)
 }
 
 // `latest` is each scenario's latest shortfall. Returns whether anything was added.
 fn pass(
   edit list: List<Counts>,
   edit latest: List<Shortfall>,
+  edit pace: Pace,
   region: Region,
   order: [Int],
   group: Group,
@@ -161,10 +257,19 @@ fn pass(
     scenario = region.scenarios[at]
     supplied = added_to(region, list)
     if not latest[at].is_for(supplied) {
-      latest[at] = Shortfall(supplied, plan.make(supplied, scenario))
+      made = plan.make(supplied, scenario)
+      pace.trades_left -= made.trades
+      latest[at] = Shortfall(supplied, made)
     }
 
+    had = copy list
     serve(edit list, region, scenario, latest[at], group)
+
+    // This waits for an addition, since every plan is then out of date anyway.
+    if list != had and pace.should_start_hurrying(region) {
+      pace.is_hurried = true
+      break
+    }
   }
 
   list != before

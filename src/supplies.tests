@@ -3,15 +3,19 @@ import ./audit
 import ./drawn
 import ./fixtures { counts, valley }
 import ./model
+import ./region { Road }
 
 fn shortfalls_of(region: Region) -> List<Shortfall> {
   region.scenarios.map(scenario => Shortfall(region, plan.make(region, scenario)))
 }
 
-fn list_for(region: Region, pack: Pack = 1) -> List<Counts> {
+fn list_for(region: Region, pack: Pack = 1, pace: Pace = Pace {}) -> List<Counts> {
   var shortfalls = shortfalls_of(region)
-  find(region, edit shortfalls, pack)
+  find(region, edit shortfalls, pack, pace)
 }
+
+// Hurries from the first addition, however small the region is.
+const in_a_hurry = Pace { min_households: 0, trades_left: 0 }
 
 // Everyone is in one place. There's a word for each shelter and each household, and a dash is a
 // shelter with nothing.
@@ -81,8 +85,8 @@ test "spare cots can change who is placed even where there are no limits" {
   check_supplies(region, pack: 3)
 }
 
-fn check_supplies(region: Region, pack: Pack = 1) {
-  list = list_for(region, pack)
+fn check_supplies(region: Region, pack: Pack = 1, pace: Pace = Pace {}) {
+  list = list_for(region, pack, pace)
   supplied = added_to(region, list)
   for scenario in region.scenarios {
     made = plan.make(supplied, scenario)
@@ -104,6 +108,62 @@ test "a list in packs passes the audit too, and gives no shelter less" (seed: u6
   check_supplies(region, pack)
   singly = list_for(region)
   for at, extra in list_for(region, pack) { expect extra.minus(singly[at]).is_real() }
+}
+
+test "in a hurry, there's a spare for every 20 of a kind, but no spare bed under a limit" {
+  households = "sad ".repeat(39) + "spb ".repeat(19)
+  needed = Counts { standard: 58, accessible: 39, powered: 19, both: 19, pets: 39 }
+  expect list_for(village("-", households)) == [needed]
+  expect list_for(village("-", households), pace: in_a_hurry) == [needed.plus(counts("ssad"))]
+  expect list_for(village("-", households, limit: 999), pace: in_a_hurry)
+    == [needed.plus(counts("d"))]
+}
+
+test "spares are counted across the shelters" {
+  list = [15, 0, 15, 50].map(pets => Counts { pets })
+  expect with_spares(list, village("- - - -", "")).map(extra => extra.pets) == [15, 0, 16, 53]
+}
+
+test "only a large region hurries, and only after many slow searches" {
+  expect list_for(village("-", "s ".repeat(1000)))[0].standard == 1000
+  expect list_for(village("-", "s ".repeat(999)), pace: Pace { trades_left: 0 })[0].standard == 999
+  expect list_for(village("-", "s ".repeat(1000)), pace: Pace { trades_left: 0 })[0].standard
+    == 1050
+}
+
+test "in a hurry, limited space still goes to those with needs first" {
+  // The first scenario turns away more people, but only the second turns away the powered bed's
+  // user.
+  var region = village("- p", "a ss ss p", limit: 0)
+  region.shelters[0].max_extra_beds = 3
+  region.shelters[1].place = 1
+  region.shelters.push(Shelter {
+    name: "far",
+    place: 0,
+    capacity: counts("ssss"),
+    max_extra_beds: 0,
+  })
+
+  region.roads = [
+    Road { name: "west", from: 2, to: 0, meters: 1 },
+    Road { name: "east", from: 2, to: 1, meters: 1 },
+  ]
+
+  region.scenarios = [0, 1].map(road => Scenario { name: "{road}", closed_roads: Set.of([road]) })
+  expect list_for(region, pace: in_a_hurry) == list_of("ap - -")
+}
+
+test "a hurried list passes the audit, and packs give no shelter less" (seed: u64) {
+  set_time_limit(120s)
+  var region = drawn.for_supplies(drawn.small_region(seed), seed)
+
+  // With more of each household, the list is long enough to have spares.
+  region.households = region.households.flat_map(household => List.filled(6, household))
+  pack = Pack(2 + seed % 5)
+  check_supplies(region, 1, in_a_hurry)
+  check_supplies(region, pack, in_a_hurry)
+  singly = list_for(region, 1, in_a_hurry)
+  for at, extra in list_for(region, pack, in_a_hurry) { expect extra.minus(singly[at]).is_real() }
 }
 
 test "a plan that's kept is only used for the shelters that it was made for" (seed: u64) {
