@@ -5,6 +5,7 @@
 
 import cli
 import io
+import parallel
 import system
 import ./audit
 import ./input
@@ -98,10 +99,13 @@ fn print_supplies(region: Region, pack: Pack) {
   claim before report.supplies_text(area, printed) { rules.is_in_packs(area, printed, pack) }
 
   var before = report.Summary(), shortfalls = List<Shortfall>()
-  for scenario in region.scenarios {
-    made = audited(region, scenario, plan.make(region, scenario))
-    before.add(region, scenario, made)
-    shortfalls.push(Shortfall(region, made))
+  for batch in region.scenarios.chunks(supplies.plans_at_once(region)) {
+    plans = parallel.map(batch, scenario => plan.make(region, scenario))
+    for at, unchecked in take plans {
+      made = audited(region, batch[at], unchecked)
+      before.add(region, batch[at], made)
+      shortfalls.push(Shortfall(region, made))
+    }
   }
 
   list = supplies.find(region, edit shortfalls, pack)

@@ -611,6 +611,28 @@ test "where space runs out, supplies may cost a household its place" with scenar
   )
 }
 
+test "supplies serve more scenarios than are planned at once, each in its own row" with scenarios {
+  // Each scenario leaves one road open, and only the odd ones lead to a bed.
+  var roads = "", shelters = "", closures = "", rows = ""
+  for open in 1..=9 {
+    roads.add(" R{open},Home,P{open},1")
+    shelters.add(" S{open},P{open},{open % 2},0,0,0,0")
+    for road in 1..=9 {
+      if road != open { closures.add(" only{open},R{road}") }
+    }
+
+    (placed, away) = (open % 2, 1 - open % 2)
+    rows.add("  only{open}               {placed} ({placed})        {away} ({away})    0 (0)\n")
+  }
+
+  with_files(() => {
+    write_files(roads, shelters, "Ash,Home,1,0,0,0,0", closures)
+    report = run_command("--supplies r s h c").stdout
+    expect report.contains("cut off\n{rows}\n== Supplies ==")
+    expect report.contains("Total          4 ") and not report.contains("Still not placed")
+  })
+}
+
 test "there's nothing to add if nobody is turned away" with scenarios {
   stdout = """
     == Without supplies ==

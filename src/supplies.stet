@@ -1,6 +1,7 @@
 // Works out one list of beds and pet spaces to add, which has to serve every scenario. A list has
 // an item for each shelter.
 
+import parallel
 import ./addition
 import ./allocate
 import ./beds { Counts }
@@ -253,17 +254,14 @@ fn pass(
   group: Group,
 ) -> Bool {
   before = copy list
-  for at in order {
-    scenario = region.scenarios[at]
+  for turn, at in order {
     supplied = added_to(region, list)
     if not latest[at].is_for(supplied) {
-      made = plan.make(supplied, scenario)
-      pace.trades_left -= made.trades
-      latest[at] = Shortfall(supplied, made)
+      plan_next(edit latest, edit pace, supplied, order[turn..])
     }
 
     had = copy list
-    serve(edit list, region, scenario, latest[at], group)
+    serve(edit list, region, region.scenarios[at], latest[at], group)
 
     // This waits for an addition, since every plan is then out of date anyway.
     if list != had and pace.should_start_hurrying(region) {
@@ -273,6 +271,24 @@ fn pass(
   }
 
   list != before
+}
+
+// How many plans to make side by side. A city's each take too much memory for that.
+pub fn plans_at_once(region: Region) -> Size {
+  if region.households.size <= 25_000 { 4 } else { 1 }
+}
+
+// Plans the first of the scenarios that are to come. In a hurry the list seldom grows, so the next
+// few are planned too, on other cores. That never changes the list, since a pass only uses a plan
+// that's up to date.
+fn plan_next(edit latest: List<Shortfall>, edit pace: Pace, supplied: Region, to_come: [Int]) {
+  count = if pace.is_hurried { plans_at_once(supplied) } else { 1 }
+  batch = to_come.first_items(count).filter(at => not latest[at].is_for(supplied))
+  plans = parallel.map(batch, at => plan.make(supplied, supplied.scenarios[at]))
+  for turn, made in take plans {
+    pace.trades_left -= made.trades
+    latest[batch[turn]] = Shortfall(supplied, made)
+  }
 }
 
 // `shortfall` is the scenario's, with the list so far.
