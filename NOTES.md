@@ -6,7 +6,7 @@
   be told from an address, and the ticket says that those are read. For now, they are.
 - How large must a region be for its supplies list to change for speed? The ticket allows it for
   "regions this large", of 3,000 households. For now it's 1,000 or more, and only if the search is
-  slow. A smaller region that's arranged the same way keeps its list, and can take most of a minute.
+  slow. A smaller region that's arranged the same way keeps its list, and can take longer.
 
 ## Rules that always hold
 1. A household stays together, pets included, in one shelter, and each person has a bed that meets
@@ -77,7 +77,7 @@
 - A shelter's limit is for the whole list, so beds that were added for one scenario use it up for
   all. A shelter at its limit can still get pet spaces.
 - Nothing is taken off the list, even if later additions make it needless.
-- In a hurry, each kind is counted down the shelters file, and the shelter that has a twentieth one
+- In a hurry, each kind is counted down the shelters file, and the shelter that has a fifteenth one
   gets the spare. Spares are added once, and before any rounding to packs.
 - Those who are cut off get no supplies, and don't count when the scenarios are put in order.
 - With `--supplies`, two columns named `max_extra_beds` are refused. Without it, both are ignored.

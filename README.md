@@ -113,15 +113,15 @@ before.
 ### When a large region is slow to plan
 A list that's only just big enough can make every plan slow, as where one shelter has all the special
 beds. So with 1,000 households or more, the passes hurry once their plans have needed the random
-moves 100 times. Most regions never need them. In a hurry:
+moves 50 times. Most regions never need them. In a hurry:
 1. If the shelters have limits, those with special needs are served first in every scenario.
-2. The first scenario in the order above is served alone, until it needs nothing more.
-3. The list gains **one spare for every 20** of each kind of bed, and of pet spaces. A shelter with a
+2. The first scenario in the order above gets two passes of its own, for those without needs.
+3. The list gains **one spare for every 15** of each kind of bed, and of pet spaces. A shelter with a
    limit gets no spare beds.
 4. The passes go on as above, and usually find that nothing more is needed.
 
-The spares mostly take the place of later additions, so the lists that were compared grew by 5% at
-most. The same files still give the same list, on any machine.
+The spares mostly take the place of later additions, so the lists that were compared grew by 2% to
+7%. The same files still give the same list, on any machine.
 
 ### Ordering in packs
 With `--supplies`, `--pack N` says that standard beds come in packs of N, from 1 to 1,000. The list is

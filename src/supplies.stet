@@ -79,12 +79,14 @@ pub type Pack = Int where 1 <= it <= 1000
 // region's passes have taken many slow searches, they hurry. Only tests change the limits.
 pub type Pace {
   min_households: Int = 1000,  // A smaller region never hurries.
-  trades_left: Int = 100,      // This many take a few seconds. Most regions need none.
+  trades_left: Int = 50,       // This many take a few seconds. Most regions need none.
   is_hurried: Bool = false,
 }
 
+fn Pace.is_slow(self) -> Bool { @trades_left <= 0 }
+
 fn Pace.should_start_hurrying(self, region: Region) -> Bool {
-  not @is_hurried and @trades_left <= 0 and region.households.size >= @min_households
+  not @is_hurried and @is_slow() and region.households.size >= @min_households
 }
 
 // `shortfalls` is each scenario's, without supplies at first, and with the list at the end.
@@ -115,25 +117,31 @@ fn unrounded_list(
   claim rules.keeps_limits(region, result)
 
   var list = nothing(region)
-  while not pace.is_hurried {
-    if not serve_more(edit list, edit latest, edit pace, region, order) { return list }
-  }
 
-  // Where space is limited, those with needs in every scenario still get it first.
-  if region.shelters.any(shelter => shelter.max_extra_beds is not none) {
-    while pass(edit list, edit latest, edit pace, region, order, :with_needs) {}
+  // Where space is limited, those with needs in every scenario get it first, even in a hurry.
+  is_limited = region.shelters.any(shelter => shelter.max_extra_beds is not none)
+  while (is_limited or not pace.is_hurried)
+    and pass(edit list, edit latest, edit pace, region, order, :with_needs) {}
+  while not pace.is_hurried {
+    if not pass(edit list, edit latest, edit pace, region, order, :without_needs) { return list }
+    while not pace.is_hurried
+      and pass(edit list, edit latest, edit pace, region, order, :with_needs) {}
   }
 
   // What houses the worst scenario, with some to spare, usually houses the others at the first try.
-  serve_all(edit list, edit latest, edit pace, region, order.first_items(1))
+  // Its households with needs have had a turn already.
+  for _ in 0..2 {
+    _ = pass(edit list, edit latest, edit pace, region, order.first_items(1), :without_needs)
+  }
+
   list = with_spares(list, region)
   serve_all(edit list, edit latest, edit pace, region, order)
   list
 }
 
-const items_per_spare = 20
+const items_per_spare = 15  // With 20, some counties still had to start over several times.
 
-// Counts each kind down the list, and adds a spare wherever a twentieth one is. A shelter with a
+// Counts each kind down the list, and adds a spare wherever a fifteenth one is. A shelter with a
 // limit gets no spare beds, since somebody may yet need the space for another kind.
 fn with_spares(list: [Counts], region: Region) -> List<Counts> {
   proved require rules.keeps_limits(region, list)
@@ -225,23 +233,10 @@ fn serve_all(
 
   // This ends because a shelter only gets more of something while it's short of something, and it
   // can't be short of what it has enough of for the whole region.
-  while serve_more(edit list, edit latest, edit pace, region, order) {}
-}
-
-// Those without needs only get a pass if one for those with needs adds nothing. Returns whether
-// anything was added.
-fn serve_more(
-  edit list: List<Counts>,
-  edit latest: List<Shortfall>,
-  edit pace: Pace,
-  region: Region,
-  order: [Int],
-) -> Bool {
-  proved require rules.keeps_limits(region, list)
-  claim rules.keeps_limits(region, list), rules.gives_no_less(list, old list)
-
-  pass(edit list, edit latest, edit pace, region, order, :with_needs)
-    or pass(edit list, edit latest, edit pace, region, order, :without_needs)
+  loop {
+    if pass(edit list, edit latest, edit pace, region, order, :with_needs) { continue }
+    if not pass(edit list, edit latest, edit pace, region, order, :without_needs) { return }
+  }
 }
 
 // `latest` is each scenario's latest shortfall. Returns whether anything was added.
@@ -278,11 +273,11 @@ pub fn plans_at_once(region: Region) -> Size {
   if region.households.size <= 25_000 { 4 } else { 1 }
 }
 
-// Plans the first of the scenarios that are to come. In a hurry the list seldom grows, so the next
-// few are planned too, on other cores. That never changes the list, since a pass only uses a plan
-// that's up to date.
+// Plans the first of the scenarios that are to come. If that's slow, the next few are planned
+// too, on other cores. That never changes the list, since a pass only uses a plan that's up to
+// date.
 fn plan_next(edit latest: List<Shortfall>, edit pace: Pace, supplied: Region, to_come: [Int]) {
-  count = if pace.is_hurried { plans_at_once(supplied) } else { 1 }
+  count = if pace.is_slow() { plans_at_once(supplied) } else { 1 }
   batch = to_come.first_items(count).filter(at => not latest[at].is_for(supplied))
   plans = parallel.map(batch, at => plan.make(supplied, supplied.scenarios[at]))
   for turn, made in take plans {

@@ -110,9 +110,9 @@ test "a list in packs passes the audit too, and gives no shelter less" (seed: u6
   for at, extra in list_for(region, pack) { expect extra.minus(singly[at]).is_real() }
 }
 
-test "in a hurry, there's a spare for every 20 of a kind, but no spare bed under a limit" {
-  households = "sad ".repeat(39) + "spb ".repeat(19)
-  needed = Counts { standard: 58, accessible: 39, powered: 19, both: 19, pets: 39 }
+test "in a hurry, there's a spare for every 15 of a kind, but no spare bed under a limit" {
+  households = "sad ".repeat(29) + "spb ".repeat(14)
+  needed = Counts { standard: 43, accessible: 29, powered: 14, both: 14, pets: 29 }
   expect list_for(village("-", households)) == [needed]
   expect list_for(village("-", households), pace: in_a_hurry) == [needed.plus(counts("ssad"))]
   expect list_for(village("-", households, limit: 999), pace: in_a_hurry)
@@ -120,15 +120,15 @@ test "in a hurry, there's a spare for every 20 of a kind, but no spare bed under
 }
 
 test "spares are counted across the shelters" {
-  list = [15, 0, 15, 50].map(pets => Counts { pets })
-  expect with_spares(list, village("- - - -", "")).map(extra => extra.pets) == [15, 0, 16, 53]
+  list = [10, 0, 10, 40].map(pets => Counts { pets })
+  expect with_spares(list, village("- - - -", "")).map(extra => extra.pets) == [10, 0, 11, 43]
 }
 
 test "only a large region hurries, and only after many slow searches" {
   expect list_for(village("-", "s ".repeat(1000)))[0].standard == 1000
   expect list_for(village("-", "s ".repeat(999)), pace: Pace { trades_left: 0 })[0].standard == 999
   expect list_for(village("-", "s ".repeat(1000)), pace: Pace { trades_left: 0 })[0].standard
-    == 1050
+    == 1066
 }
 
 test "in a hurry, limited space still goes to those with needs first" {
