@@ -108,6 +108,7 @@ pub fn find(
   list
 }
 
+// Makes passes until they add nothing, or takes a short cut once they hurry.
 fn unrounded_list(
   edit latest: List<Shortfall>,
   edit pace: Pace,
@@ -119,13 +120,12 @@ fn unrounded_list(
   var list = nothing(region)
 
   // Where space is limited, those with needs in every scenario get it first, even in a hurry.
-  is_limited = region.shelters.any(shelter => shelter.max_extra_beds is not none)
-  while (is_limited or not pace.is_hurried)
-    and pass(edit list, edit latest, edit pace, region, order, :with_needs) {}
-  while not pace.is_hurried {
+  var may_cut_short = region.shelters.all(shelter => shelter.max_extra_beds is none)
+  while not (pace.is_hurried and may_cut_short) {
+    if pass(edit list, edit latest, edit pace, region, order, :with_needs) { continue }
+    if pace.is_hurried { break }
     if not pass(edit list, edit latest, edit pace, region, order, :without_needs) { return list }
-    while not pace.is_hurried
-      and pass(edit list, edit latest, edit pace, region, order, :with_needs) {}
+    may_cut_short = true
   }
 
   // What houses the worst scenario, with some to spare, usually houses the others at the first try.
@@ -248,6 +248,9 @@ fn pass(
   order: [Int],
   group: Group,
 ) -> Bool {
+  proved require rules.keeps_limits(region, list)
+  claim rules.keeps_limits(region, list), rules.gives_no_less(list, old list)
+
   before = copy list
   for turn, at in order {
     supplied = added_to(region, list)
