@@ -48,10 +48,20 @@ dashes U+2010 to U+2014 match -. Other accents and marks make a different name, 
 `Peña`. A name prints as it was first spelled. A road, shelter or household that matches an earlier
 one is refused as listed twice.
 
-**Check how places and scenarios are spelled,** since a misspelling isn't always refused. In the
-roads file it makes a new place, so the road doesn't join the one that you meant, and households may
-be sent the long way or look cut off. In the scenarios file it makes a second scenario, and each of
-the two leaves the other's roads open. Look for a name in the summary that you didn't expect.
+### What still slips through
+Each of these exits with 0 and no warning.
+- **A misspelled place or scenario.** In the roads file it makes a new place, so the road doesn't join
+  the one that you meant, and households may be sent the long way or look cut off. In the scenarios
+  file it makes a second scenario, and each of the two leaves the other's roads open. Look for a name
+  in the summary that you didn't expect.
+- **Other names that look alike.** They're as different as a misspelling if one has a full-width
+  digit, a letter from another alphabet, a minus sign for a hyphen or ´ for an apostrophe. So are
+  `Αθήνα` and `ΑΘΗΝΑ`, since the capitals drop an accent.
+- **Places or scenarios that match but were meant to differ.** The junction codes `aB3` and `Ab3` are
+  one place, and so are `Kır` and `Kir`. A route may then join roads that don't meet.
+- **A heading in other words.** `Extra beds` sets no limit, and a road under `also_closed` stays open.
+- **A stray quote mark in a row that's short of cells, or in the header.** With a second mark, it can
+  join rows and hold too few commas to be told from an address.
 
 ## Who gets a place
 Households are admitted in three rounds:
@@ -96,7 +106,8 @@ count. Without the column there's no limit, so check how its heading is spelled.
 never limited. With the list added, a household is only turned away if every shelter that it can
 reach would need more beds than its limit allows. Supplies can't help those who are cut off.
 
-**A smaller list may exist,** since it's built one household at a time:
+**A smaller list may exist,** since it's built one household at a time, and a large region's
+[may have spares](#when-a-large-region-is-slow-to-plan):
 - Scenarios are taken by how many people they turn away without supplies, most first, and then by
   the file. A pass plans each in turn with the list so far, and serves households that it turns away.
 - Passes serve those with special needs, in the order of round 1, until a pass adds nothing. Then
@@ -120,7 +131,7 @@ moves 50 times. Most regions never need them. In a hurry:
    limit gets no spare beds.
 4. The passes go on as above, and usually find that nothing more is needed.
 
-The spares mostly take the place of later additions, so the lists that were compared grew by 2% to
+The spares mostly take the place of later additions, so the lists that were compared grew by up to
 7%. The same files still give the same list, on any machine.
 
 ### Ordering in packs
@@ -203,7 +214,8 @@ The audit also checks these, but those checks are only tested:
 **Only tested,** on random regions as well as fixed cases:
 - That every plan passes the audit, with up to 9 tight shelters and 40 households, and with searches
   that give up early. A script also runs a city of 20,000 households.
-- Reading the command line and the files.
+- Reading the command line and the files. That includes how names and headings are matched, and that
+  a row isn't lost inside another.
 - The printed text and summary, which are read back and compared with the plan.
 - The three rounds and their ties, and that the search finds room that takes moves. Small districts
   are compared with a model that tries every arrangement.
@@ -215,16 +227,31 @@ The audit also checks these, but those checks are only tested:
   reason names all that's lacking. Also that a swap which saves nothing isn't made.
 - The order in which supplies are given, and that `--pack` only adds more than the rounding for those
   whom the rounded list turns away. Both are compared with a model that tries every addition.
+- When the passes hurry, and how many spares that adds. [slow/counties.sh](slow/counties.sh) times
+  counties that do, and isn't run with the other tests.
 - That adding the printed list to the shelters file gives just what the report shows with supplies.
   A script also does that for a county of 3,000 households.
 
+## How long it takes
 A city of 100,000 households, 200 shelters and 90,000 junctions takes 5 to 6 seconds a scenario,
 in 650 MB. Memory grows with shelters times junctions. The search's worst case is a crowd of
-households that all differ, where 2,000 of them and 200 shelters take about 45 seconds.
+households that all differ, where 2,000 of them and 200 shelters take about 20 seconds.
 
-`--supplies` plans each scenario several times. For that city, with three scenarios, it takes about
-3 minutes in the same memory. With room for only 10 more beds in each shelter it takes 2 minutes and
-750 MB. A county of 3,000 households usually takes under a second, and the slowest of 400 that were
-tried took 5 seconds. The search's worst case is slow here too: a crowd of 200 that all differ takes
-about nine times as long as its plan does. `--pack` usually plans each scenario once more, which adds
-up to about 15% for the city.
+`--supplies` plans each scenario several times, and prints nothing until the end. For a region of up
+to 25,000 households it plans as many as four scenarios at once. These times are on four cores:
+
+| Households | Scenarios | Special beds and pet spaces | Time |
+|-|-|-|-|
+| 3,000 | 20 | spread over 60 shelters | 1 s |
+| 3,000 | 20 | in one medical shelter and one pet shelter | 7 to 12 s, or 22 s on one core |
+| 3,000 | 20 | the same, with `--pack 10` | 17 s |
+| 3,000 | 20 | the same, with room for 5 or 20 more beds in each shelter | 15 to 30 s |
+| 900 | 20 | in one shelter of each kind, but too few households to hurry | 15 to 20 s |
+| 20,000 | 3 | in five shelters of each kind, among 100 | 20 s |
+| 100,000 | 3 | spread over 200 shelters | 2 to 3 minutes, in 700 MB |
+| 100,000 | 3 | the same, with room for 10 more beds in each shelter | under 2 minutes, in 750 MB |
+
+A hurried list that misses somebody has every scenario planned again, at about 5 seconds a time for
+such a county. The search's worst case is slow here too: a crowd of 200 that all differ takes about a
+minute, which is seven times as long as its plan. `--pack` usually plans each scenario once more,
+which adds up to about 15% for the city.
