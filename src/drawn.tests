@@ -78,6 +78,23 @@ pub fn uniform_region(seed: u64) -> Region {
   scatter(edit rng, capacities, families, min_roads: 6)
 }
 
+// A small region with three scenarios, in which every place is on a road, as the files require.
+pub fn region_for_files(seed: u64) -> Region {
+  var region = small_region(seed)
+  for edit road in region.roads { road.meters *= 505 }
+  region.roads = List.filled_by(region.places.size, at => Road {
+    name: "L{at}",
+    from: at,
+    to: at,
+    meters: 0,
+  }) + region.roads
+
+  all_roads = Set.of(List.filled_by(region.roads.size, road => Int(road)))
+  region.scenarios.push(Scenario { name: "calm", closed_roads: Set() })
+  region.scenarios.push(Scenario { name: "ice", closed_roads: all_roads })
+  region
+}
+
 // Adds two more scenarios, and in half of the regions a limit on each shelter's extra beds.
 pub fn for_supplies(take region: Region, seed: u64) -> Region {
   var rng = random.new(~seed)

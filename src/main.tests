@@ -1,19 +1,37 @@
 import server/scenarios { CommandResult, run_command, write_file }
-import ./beds { Counts }
+import ./csv_files { Files, from_region, from_words, limit_heading }
 import ./drawn
 import ./model
 import ./reader { Reader }
-import ./region { Road, Scenario }
+import ./region { Scenario }
 
-fn with_files(scene: fn()) {
-  files: [(Str, [u8])] = [
-    ("r", "road,from,to,km\nQuay,Dock,Hill,2\n"),
-    ("s", "shelter,place,standard,accessible,powered,both,pets\nHall,Hill,3,0,0,0,1\n"),
-    ("h", "household,place,standard,accessible,powered,both,pets\nAsh,Dock,2,0,0,0,1\n"),
-    ("c", "scenario,closed_road\ncalm,\nflood,Quay\n"),
+// Runs a scene on a machine that has these files, named r, s, h and c.
+fn with_files(files: Files, scene: fn()) {
+  named: [(Str, [u8])] = [
+    ("r", files.roads),
+    ("s", files.shelters),
+    ("h", files.households),
+    ("c", files.scenarios),
   ]
 
-  scenarios.run(main, autostart: false, files: files, scene)
+  scenarios.run(main, autostart: false, files: named, scene)
+}
+
+fn expect_output(files: Files, stdout: Str, options: Str = "") {
+  with_files(files, () => {
+    expect run_command("{options} r s h c") == CommandResult { stdout }
+  })
+}
+
+fn expect_refusal(files: Files, message: Str) {
+  with_files(files, () => {
+    expect run_command("r s h c") == CommandResult { exit_code: 1, stderr: "shelters: {message}\n" }
+  })
+}
+
+// Ash has a place at Hall, unless the flood closes the road there.
+fn one_household() -> Files {
+  from_words("Quay,Dock,Hill,2", "Hall,Hill,3,0,0,0,1", "Ash,Dock,2,0,0,0,1", "calm, flood,Quay")
 }
 
 test "each scenario is printed, and then the summary" with scenarios {
@@ -45,11 +63,11 @@ test "each scenario is printed, and then the summary" with scenarios {
 
     """
 
-  with_files(() => { expect run_command("r s h c") == CommandResult { stdout } })
+  expect_output(one_household(), stdout)
 }
 
 test "a mistake in a file is reported by line, and no plan is printed" with scenarios {
-  with_files(() => {
+  with_files(one_household(), () => {
     write_file("typo", "scenario,closed_road\ncalm,\nflood,Key\n")
     expect run_command("r s h typo")
       == CommandResult { exit_code: 1, stderr: "shelters: typo: line 3: there's no road \"Key\"\n" }
@@ -60,7 +78,7 @@ test "a mistake in a file is reported by line, and no plan is printed" with scen
 }
 
 test "a missing file or operand exits with 2" with scenarios {
-  with_files(() => {
+  with_files(one_household(), () => {
     expect run_command("r s none c")
       == CommandResult { exit_code: 2, stderr: "shelters: none: no such file or folder\n" }
     expect run_command("r s h").exit_code == 2
@@ -68,70 +86,10 @@ test "a missing file or operand exits with 2" with scenarios {
   })
 }
 
-// A drawn region with three scenarios, in which every place is on a road, as the files require.
-fn region_for_files(seed: u64) -> Region {
-  var region = drawn.small_region(seed)
-  for edit road in region.roads { road.meters *= 505 }
-  region.roads = List.filled_by(region.places.size, at => Road {
-    name: "L{at}",
-    from: at,
-    to: at,
-    meters: 0,
-  }) + region.roads
-
-  all_roads = Set.of(List.filled_by(region.roads.size, road => Int(road)))
-  region.scenarios.push(Scenario { name: "calm", closed_roads: Set() })
-  region.scenarios.push(Scenario { name: "ice", closed_roads: all_roads })
-  region
-}
-
-fn row_of(name: Str, place: Str, counts: Counts) -> Text {
-  Counts { standard, accessible, powered, both, pets } = counts
-  "{name},{place},{standard},{accessible},{powered},{both},{pets}"
-}
-
-fn write_rows(path: Str, header: Str, rows: [Text]) {
-  write_file(path, "{header}\n{rows.join("\n")}")
-}
-
-fn write_region(region: Region) {
-  places = region.places
-  write_rows("r", "road,from,to,km", region.roads.map(road => {
-    "{road.name},{places[road.from]},{places[road.to]},{F64(road.meters) / 1000.0}"
-  }))
-
-  has_limits = region.shelters.any(shelter => shelter.max_extra_beds is not none)
-  write_rows(
-    "s",
-    "shelter,place,standard,accessible,powered,both,pets{if has_limits { limit_heading } else { "" }}",
-    region.shelters.map(shelter => {
-      limit = if shelter.max_extra_beds is some(beds) { ",{beds}" } else { "" }
-      row_of(shelter.name, places[shelter.place], shelter.capacity) + limit
-    }),
-  )
-
-  write_rows(
-    "h",
-    "household,place,standard,accessible,powered,both,pets",
-    region.households.map(household => {
-      row_of(household.name, places[household.place], household.people)
-    }),
-  )
-
-  var closures = List<Text>()
-  for scenario in region.scenarios {
-    closures.push("{scenario.name},")
-    for road in scenario.closed_roads { closures.push("{scenario.name},{region.roads[road].name}") }
-  }
-
-  write_rows("c", "scenario,closed_road", closures)
-}
-
 test "any region's files print its plans and their summary" (seed: u64) with scenarios {
-  region = region_for_files(seed)
+  region = drawn.region_for_files(seed)
   plans = region.scenarios.map(scenario => plan.make(region, scenario))
-  with_files(() => {
-    write_region(region)
+  with_files(from_region(region), () => {
     run = run_command("r s h c")
     expect run.exit_code == 0 and run.stderr == ""
 
@@ -141,24 +99,6 @@ test "any region's files print its plans and their summary" (seed: u64) with sce
     expect printed.is_done()
   })
 }
-
-// Expects this output for files that have these rows, with a space between one row and the next.
-fn expect_output(roads: Str, shelters: Str, households: Str, closures: Str, stdout: Str) {
-  with_files(() => {
-    write_files(roads, shelters, households, closures)
-    expect run_command("r s h c") == CommandResult { stdout }
-  })
-}
-
-fn write_files(roads: Str, shelters: Str, households: Str, closures: Str, more_headings: Str = "") {
-  columns = "place,standard,accessible,powered,both,pets"
-  write_rows("r", "road,from,to,km", rows_of(roads))
-  write_rows("s", "shelter,{columns}{more_headings}", rows_of(shelters))
-  write_rows("h", "household,{columns}", rows_of(households))
-  write_rows("c", "scenario,closed_road", rows_of(closures))
-}
-
-fn rows_of(text: Str) -> List<Text> { text.words().map(row => copy row) }
 
 test "like households don't pass each other on the road" with scenarios {
   stdout = """
@@ -183,13 +123,14 @@ test "like households don't pass each other on the road" with scenarios {
 
     """
 
-  expect_output(
+  files = from_words(
     roads: "WestRoad,West,Mill,4.0 EastRoad,Mill,East,3.0",
     shelters: "School,West,2,0,0,0,0 Hall,East,2,0,0,0,0",
     households: "Abara,Mill,2,0,0,0,0 Brandt,East,2,0,0,0,0",
-    closures: "calm,",
-    stdout: stdout,
+    scenarios: "calm,",
   )
+
+  expect_output(files, stdout)
 }
 
 test "a swap goes by the roads that each scenario leaves open" with scenarios {
@@ -231,13 +172,14 @@ test "a swap goes by the roads that each scenario leaves open" with scenarios {
 
     """
 
-  expect_output(
+  files = from_words(
     roads: "WestRoad,West,Mill,4.0 EastRoad,Mill,East,3.0 FarmLane,Farm,East,1.0 Ford,Farm,West,1.5",
     shelters: "School,West,1,0,1,0,1 Hall,East,1,0,1,0,1",
     households: "Chen,Mill,1,0,1,0,1 Dufour,Farm,1,0,1,0,1",
-    closures: "calm, flood,Ford",
-    stdout: stdout,
+    scenarios: "calm, flood,Ford",
   )
+
+  expect_output(files, stdout)
 }
 
 test "after a swap, a household still goes to a nearer shelter with room" with scenarios {
@@ -264,13 +206,14 @@ test "after a swap, a household still goes to a nearer shelter with room" with s
 
     """
 
-  expect_output(
+  files = from_words(
     roads: "WestRoad,West,Mill,4.0 EastRoad,Mill,East,3.0 NorthRoad,Mill,North,3.5 Bypass,East,West,5.0",
     shelters: "School,West,2,0,0,0,0 Hall,East,2,0,0,0,0 Church,North,2,0,0,0,0",
     households: "Abara,Mill,2,0,0,0,0 Brandt,East,2,0,0,0,0",
-    closures: "calm,",
-    stdout: stdout,
+    scenarios: "calm,",
   )
+
+  expect_output(files, stdout)
 }
 
 test "a swap that saves nothing isn't made, and living near a shelter wins no place"
@@ -302,13 +245,14 @@ test "a swap that saves nothing isn't made, and living near a shelter wins no pl
 
     """
 
-  expect_output(
+  files = from_words(
     roads: "WestRoad,West,Mill,4.0 EastRoad,Mill,East,3.0 FarmLane,Farm,Mill,2.0",
     shelters: "School,West,2,0,0,0,0 Hall,East,2,0,0,0,0",
     households: "Abara,Farm,2,0,0,0,0 Brandt,Mill,2,0,0,0,0 Evans,East,2,0,0,0,0",
-    closures: "calm,",
-    stdout: stdout,
+    scenarios: "calm,",
   )
+
+  expect_output(files, stdout)
 }
 
 test "one swap can lead to another" with scenarios {
@@ -342,13 +286,14 @@ test "one swap can lead to another" with scenarios {
 
     """
 
-  expect_output(
+  files = from_words(
     roads: "R1,Mill,A,1.0 R2,A,B,2.0 R3,B,C,3.0 R4,Mill,D,4.0",
     shelters: "Hall,A,1,0,0,0,0 School,B,1,0,0,0,0 Church,C,1,0,0,0,0 Depot,D,1,0,0,0,0",
     households: "Abara,Mill,1,0,0,0,0 Brandt,A,1,0,0,0,0 Chen,B,1,0,0,0,0 Dufour,C,1,0,0,0,0",
-    closures: "calm,",
-    stdout: stdout,
+    scenarios: "calm,",
   )
+
+  expect_output(files, stdout)
 }
 
 test "the note names those that it counts, with needs first and then by the file" with scenarios {
@@ -406,24 +351,7 @@ test "the note names those that it counts, with needs first and then by the file
 
     """
 
-  expect_output(roads, shelters, households, "calm,", stdout)
-}
-
-const limit_heading = ",max_extra_beds"
-
-// Expects this report for such files. `more_headings` is for the shelters file.
-fn expect_supplies(
-  roads: Str,
-  shelters: Str,
-  households: Str,
-  closures: Str,
-  stdout: Str,
-  more_headings: Str = "",
-) {
-  with_files(() => {
-    write_files(roads, shelters, households, closures, more_headings)
-    expect run_command("--supplies r s h c") == CommandResult { stdout }
-  })
+  expect_output(from_words(roads, shelters, households, "calm,"), stdout)
 }
 
 test "one list serves every scenario, and those cut off stay unplaced" with scenarios {
@@ -451,13 +379,14 @@ test "one list serves every scenario, and those cut off stay unplaced" with scen
 
     """
 
-  expect_supplies(
+  files = from_words(
     roads: "Quay,Harbor,Town,1.0 High,Town,Hill,2.0 Bridge,Town,East,1.5 Causeway,Harbor,Island,2.0",
     shelters: "School,Hill,8,1,0,1,1 Hall,East,4,1,1,0,0",
     households: "Abara,Harbor,4,0,0,0,1 Chen,East,1,0,0,1,0 Dufour,Island,2,0,0,0,1",
-    closures: "open, flood,Bridge surge,Causeway",
-    stdout: stdout,
+    scenarios: "open, flood,Bridge surge,Causeway",
   )
+
+  expect_output(files, stdout, options: "--supplies")
 }
 
 test "those with needs are served first, and then the others" with scenarios {
@@ -478,13 +407,14 @@ test "those with needs are served first, and then the others" with scenarios {
 
     """
 
-  expect_supplies(
+  files = from_words(
     roads: "Bridge,West,East,1.0",
     shelters: "Clinic,West,0,0,0,1,0 Hall,East,0,1,0,0,0",
     households: "Chen,West,0,0,0,1,1 Farouk,West,0,1,0,0,0 Brandt,East,0,1,0,0,1 Lund,East,1,0,0,0,0",
-    closures: "flood,Bridge",
-    stdout: stdout,
+    scenarios: "flood,Bridge",
   )
+
+  expect_output(files, stdout, options: "--supplies")
 }
 
 test "the smallest addition wins, and then the nearest shelter and the file" with scenarios {
@@ -505,13 +435,14 @@ test "the smallest addition wins, and then the nearest shelter and the file" wit
 
     """
 
-  expect_supplies(
+  files = from_words(
     roads: "Long,Mill,Moor,9.0 Left,Mill,West,4.0 Right,Mill,East,4.0",
     shelters: "Barn,Moor,3,0,0,0,0 Chapel,West,0,0,0,0,0 Hall,East,0,0,0,0,0",
     households: "Dufour,Mill,2,0,0,0,1 Abara,Mill,3,0,0,0,1",
-    closures: "open,",
-    stdout: stdout,
+    scenarios: "open,",
   )
+
+  expect_output(files, stdout, options: "--supplies")
 }
 
 test "the scenario that turns away the most people is served first" with scenarios {
@@ -533,13 +464,14 @@ test "the scenario that turns away the most people is served first" with scenari
 
     """
 
-  expect_supplies(
+  files = from_words(
     roads: "Bridge,West,East,1.0",
     shelters: "Chapel,West,3,0,0,0,0 Hall,East,0,0,0,0,0",
     households: "Lund,West,1,0,0,0,0 Abara,East,3,0,0,0,0",
-    closures: "open, flood,Bridge",
-    stdout: stdout,
+    scenarios: "open, flood,Bridge",
   )
+
+  expect_output(files, stdout, options: "--supplies")
 }
 
 test "no shelter gets more beds than its limit" with scenarios {
@@ -570,14 +502,15 @@ test "no shelter gets more beds than its limit" with scenarios {
 
     """
 
-  expect_supplies(
+  files = from_words(
     roads: "Bridge,Hill,East,1.0",
     shelters: "School,Hill,0,0,1,0,0,0 Hall,East,2,0,0,0,0,1",
     households: "Abara,East,2,0,0,0,0 Lund,Hill,1,0,0,0,0 Moss,Hill,1,0,0,0,0 Ekwueme,East,0,0,1,0,0",
-    closures: "open, flood,Bridge",
-    stdout: stdout,
+    scenarios: "open, flood,Bridge",
     more_headings: limit_heading,
   )
+
+  expect_output(files, stdout, options: "--supplies")
 }
 
 test "where space runs out, supplies may cost a household its place" with scenarios {
@@ -601,14 +534,15 @@ test "where space runs out, supplies may cost a household its place" with scenar
 
     """
 
-  expect_supplies(
+  files = from_words(
     roads: "Lane,Mill,East,1.0",
     shelters: "Hall,East,3,0,0,0,0,1",
     households: "Abara,East,2,0,0,0,0 Chen,Mill,2,0,0,1,2",
-    closures: "open,",
-    stdout: stdout,
+    scenarios: "open,",
     more_headings: limit_heading,
   )
+
+  expect_output(files, stdout, options: "--supplies")
 }
 
 test "supplies serve more scenarios than are planned at once, each in its own row" with scenarios {
@@ -625,8 +559,7 @@ test "supplies serve more scenarios than are planned at once, each in its own ro
     rows.add("  only{open}               {placed} ({placed})        {away} ({away})    0 (0)\n")
   }
 
-  with_files(() => {
-    write_files(roads, shelters, "Ash,Home,1,0,0,0,0", closures)
+  with_files(from_words(roads, shelters, "Ash,Home,1,0,0,0,0", closures), () => {
     report = run_command("--supplies r s h c").stdout
     expect report.contains("cut off\n{rows}\n== Supplies ==")
     expect report.contains("Total          4 ") and not report.contains("Still not placed")
@@ -653,19 +586,26 @@ test "there's nothing to add if nobody is turned away" with scenarios {
 
     """
 
-  expect_supplies(
+  files = from_words(
     roads: "Causeway,Harbor,Island,2.0",
     shelters: "Hall,Harbor,2,0,0,0,1",
     households: "Dufour,Island,2,0,0,0,1",
-    closures: "surge,Causeway open,",
-    stdout: stdout,
+    scenarios: "surge,Causeway open,",
   )
+
+  expect_output(files, stdout, options: "--supplies")
 }
 
 test "an empty limit is refused, but only with --supplies" with scenarios {
-  with_files(() => {
-    households = "Abara,East,2,0,0,0,0 Chen,Mill,2,0,0,1,2"
-    write_files("Lane,Mill,East,1.0", "Hall,East,3,0,0,0,0,", households, "open,", limit_heading)
+  files = from_words(
+    roads: "Lane,Mill,East,1.0",
+    shelters: "Hall,East,3,0,0,0,0,",
+    households: "Abara,East,2,0,0,0,0 Chen,Mill,2,0,0,1,2",
+    scenarios: "open,",
+    more_headings: limit_heading,
+  )
+
+  with_files(files, () => {
     message = `"max_extra_beds" must be a whole number from 0 to 4294967295, not ""`
     expect run_command("--supplies r s h c")
       == CommandResult { exit_code: 1, stderr: "shelters: s: line 2: {message}\n" }
@@ -673,21 +613,7 @@ test "an empty limit is refused, but only with --supplies" with scenarios {
   })
 }
 
-// Expects this report in packs, for such files and the roads that lead from the harbor.
-fn expect_packs(
-  pack: Int,
-  shelters: Str,
-  households: Str,
-  closures: Str,
-  stdout: Str,
-  more_headings: Str = "",
-) {
-  with_files(() => {
-    roads = "High,Harbor,Hill,2.0 Bridge,Harbor,East,1.0 Causeway,Harbor,Island,3.0"
-    write_files(roads, shelters, households, closures, more_headings)
-    expect run_command("--supplies --pack {pack} r s h c") == CommandResult { stdout }
-  })
-}
+const harbor_roads = "High,Harbor,Hill,2.0 Bridge,Harbor,East,1.0 Causeway,Harbor,Island,3.0"
 
 test "standard beds are rounded up to a whole pack" with scenarios {
   stdout = """
@@ -706,13 +632,14 @@ test "standard beds are rounded up to a whole pack" with scenarios {
 
     """
 
-  expect_packs(
-    pack: 10,
+  files = from_words(
+    roads: harbor_roads,
     shelters: "School,Hill,4,0,0,0,0",
     households: "Abara,Harbor,4,0,0,0,0 Brandt,Harbor,3,0,0,0,0",
-    closures: "calm,",
-    stdout: stdout,
+    scenarios: "calm,",
   )
+
+  expect_output(files, stdout, options: "--supplies --pack 10")
 }
 
 test "a count that's whole packs already stays as it is" with scenarios {
@@ -732,13 +659,14 @@ test "a count that's whole packs already stays as it is" with scenarios {
 
     """
 
-  expect_packs(
-    pack: 3,
+  files = from_words(
+    roads: harbor_roads,
     shelters: "School,Hill,4,0,0,0,0",
     households: "Abara,Harbor,4,0,0,0,0 Brandt,Harbor,3,0,0,0,0",
-    closures: "calm,",
-    stdout: stdout,
+    scenarios: "calm,",
   )
+
+  expect_output(files, stdout, options: "--supplies --pack 3")
 }
 
 test "the total adds up the rounded rows" with scenarios {
@@ -759,13 +687,14 @@ test "the total adds up the rounded rows" with scenarios {
 
     """
 
-  expect_packs(
-    pack: 5,
+  files = from_words(
+    roads: harbor_roads,
     shelters: "School,Hill,2,0,0,0,0 Hall,East,2,0,0,0,0 Chapel,Island,2,0,0,0,0",
     households: "Abara,Harbor,4,0,0,0,0 Brandt,Hill,4,0,0,0,0 Chen,East,3,0,0,0,0 Dufour,Island,2,0,0,0,0",
-    closures: "flood,Bridge flood,Causeway",
-    stdout: stdout,
+    scenarios: "flood,Bridge flood,Causeway",
   )
+
+  expect_output(files, stdout, options: "--supplies --pack 5")
 }
 
 test "one shelter's spare cots don't reduce another's order" with scenarios {
@@ -786,13 +715,14 @@ test "one shelter's spare cots don't reduce another's order" with scenarios {
 
     """
 
-  expect_packs(
-    pack: 4,
+  files = from_words(
+    roads: harbor_roads,
     shelters: "School,Hill,4,0,0,0,0 Hall,East,4,0,0,0,0",
     households: "Abara,Hill,4,0,0,0,0 Brandt,East,4,0,0,0,0 Chen,Hill,2,0,0,0,0 Dufour,East,1,0,0,0,0",
-    closures: "calm,",
-    stdout: stdout,
+    scenarios: "calm,",
   )
+
+  expect_output(files, stdout, options: "--supplies --pack 4")
 }
 
 test "special beds and pet spaces aren't rounded" with scenarios {
@@ -816,13 +746,14 @@ test "special beds and pet spaces aren't rounded" with scenarios {
 
     """
 
-  expect_packs(
-    pack: 6,
+  files = from_words(
+    roads: harbor_roads,
     shelters: "School,Hill,0,0,0,0,0 Hall,East,1,0,0,0,0",
     households: "Abara,Harbor,2,1,0,1,3 Chen,East,1,0,1,0,0 Dufour,Island,2,0,0,0,0",
-    closures: "storm,Bridge storm,Causeway",
-    stdout: stdout,
+    scenarios: "storm,Bridge storm,Causeway",
   )
+
+  expect_output(files, stdout, options: "--supplies --pack 6")
 }
 
 test "no pack is ordered if nothing is needed" with scenarios {
@@ -840,13 +771,14 @@ test "no pack is ordered if nothing is needed" with scenarios {
 
     """
 
-  expect_packs(
-    pack: 1000,
+  files = from_words(
+    roads: harbor_roads,
     shelters: "School,Hill,7,0,0,0,0",
     households: "Abara,Harbor,4,0,0,0,0 Brandt,Harbor,3,0,0,0,0",
-    closures: "calm,",
-    stdout: stdout,
+    scenarios: "calm,",
   )
+
+  expect_output(files, stdout, options: "--supplies --pack 1000")
 }
 
 test "a pack doesn't take a shelter past its limit" with scenarios {
@@ -866,24 +798,25 @@ test "a pack doesn't take a shelter past its limit" with scenarios {
 
     """
 
-  expect_packs(
-    pack: 10,
+  files = from_words(
+    roads: harbor_roads,
     shelters: "School,Hill,4,0,0,0,0,7",
     households: "Abara,Harbor,4,0,0,0,0 Brandt,Harbor,3,1,0,0,0",
-    closures: "calm,",
-    stdout: stdout,
+    scenarios: "calm,",
     more_headings: limit_heading,
   )
+
+  expect_output(files, stdout, options: "--supplies --pack 10")
 }
 
 test "a list that no file could hold is still printed" with scenarios {
-  with_files(() => {
-    write_files(
-      "Lane,Mill,East,1.0",
-      "Hall,East,0,0,0,0,0",
-      "Abara,Mill,4294967295,0,0,0,0",
-      "open,",
-    )
+  files = from_words(
+    "Lane,Mill,East,1.0",
+    "Hall,East,0,0,0,0,0",
+    "Abara,Mill,4294967295,0,0,0,0",
+    "open,",
+  )
+  with_files(files, () => {
     run = run_command("--supplies --pack 1000 r s h c")
     expect run.exit_code == 0 and run.stdout.contains("\n  Hall  4294968000 ")
   })
@@ -902,20 +835,19 @@ test "a pack that isn't from 1 to 1,000, or has no --supplies, exits with 2" wit
     "--pack 1",
   )
 
-  with_files(() => {
+  with_files(one_household(), () => {
     run = run_command("r s h c {options}")
     expect run.exit_code == 2 and run.stdout == "" and run.stderr.contains("--pack")
   })
 }
 
 test "the help explains --pack" with scenarios {
-  with_files(() => { expect run_command("--help").stdout.contains("--pack N") })
+  with_files(one_household(), () => { expect run_command("--help").stdout.contains("--pack N") })
 }
 
 test "packs of 1 change nothing" (seed: u64) with scenarios {
   set_time_limit(120s)
-  with_files(() => {
-    write_region(drawn.for_supplies(region_for_files(seed), seed))
+  with_files(from_region(drawn.for_supplies(drawn.region_for_files(seed), seed)), () => {
     expect run_command("--supplies --pack 1 r s h c") == run_command("--supplies r s h c")
   })
 }
@@ -931,10 +863,9 @@ fn summary_of(plans: Str) -> Text {
 
 test "adding the list to the shelters file gives what the report shows" (seed: u64) with scenarios {
   set_time_limit(120s)
-  region = drawn.for_supplies(region_for_files(seed), seed)
+  region = drawn.for_supplies(drawn.region_for_files(seed), seed)
   options = each("--supplies", "--supplies --pack 3")
-  with_files(() => {
-    write_region(region)
+  with_files(from_region(region), () => {
     before = run_command("r s h c").stdout
     run = run_command("{options} r s h c")
     table_text = between(run.stdout, "\n\n", "\n== With supplies ==") else panic("there's no list")
@@ -947,7 +878,7 @@ test "adding the list to the shelters file gives what the report shows" (seed: u
     }
 
     expect printed.is_done()
-    write_region(supplied)
+    write_file("s", from_region(supplied).shelters)
     after = run_command("r s h c").stdout
     var stdout = "== Without supplies ==\n{summary_of(before)}\n{table_text}\n"
     stdout.add("== With supplies ==\n{summary_of(after)}")
@@ -963,50 +894,40 @@ test "adding the list to the shelters file gives what the report shows" (seed: u
 }
 
 // Ash lives at Home, and three roads lead from there to Hall.
-fn with_three_roads(scene: fn()) {
-  with_files(() => {
-    roads = "Lane,Home,Hill,1 Ford,Home,Hill,2 Quay,Home,Hill,3"
-    write_files(roads, "Hall,Hill,4,0,0,0,0", "Ash,Home,1,0,0,0,0", "calm,")
-    scene()
-  })
-}
-
-fn refusal(message: Str) -> CommandResult {
-  CommandResult { exit_code: 1, stderr: "shelters: {message}\n" }
+fn three_roads() -> Files {
+  roads = "Lane,Home,Hill,1 Ford,Home,Hill,2 Quay,Home,Hill,3"
+  from_words(roads, "Hall,Hill,4,0,0,0,0", "Ash,Home,1,0,0,0,0", "calm,")
 }
 
 const joined_rows = "a quote mark may have joined rows, since this one runs over several lines"
 
 test "ditto marks don't leave a closed road open" with scenarios {
-  with_three_roads(() => {
-    write_rows("c", "scenario,closed_road,why", [
-      "flood,Quay,under water",
-      `flood,Ford,"`,
-      `flood,Lane,"`,
-    ])
+  closures = """
+    scenario,closed_road,why
+    flood,Quay,under water
+    flood,Ford,"
+    flood,Lane,"
+    """
 
-    expect run_command("r s h c") == refusal("c: line 3: {joined_rows}")
-  })
+  expect_refusal(Files { ..three_roads(), scenarios: closures }, "c: line 3: {joined_rows}")
 }
 
 test "ditto marks don't drop a household" with scenarios {
-  with_three_roads(() => {
-    write_rows("h", "household,note,place,standard,accessible,powered,both,pets", [
-      "Ash,phoned,Home,1,0,0,0,0",
-      `Birch,",Home,1,0,0,0,0`,
-      `Cole,",Home,2,0,0,0,0`,
-    ])
+  households = """
+    household,note,place,standard,accessible,powered,both,pets
+    Ash,phoned,Home,1,0,0,0,0
+    Birch,",Home,1,0,0,0,0
+    Cole,",Home,2,0,0,0,0
+    """
 
-    expect run_command("r s h c") == refusal("h: line 3: {joined_rows}")
-  })
+  expect_refusal(Files { ..three_roads(), households }, "h: line 3: {joined_rows}")
 }
 
 test "a second column of closed roads isn't left open" with scenarios {
-  with_three_roads(() => {
-    write_rows("c", "scenario,closed_road,closed_road_2", ["flood,Lane,Ford"])
-    expect run_command("r s h c")
-      == refusal(`c: line 1: "closed_road_2" wouldn't be read; each closed road needs its own row`)
-  })
+  expect_refusal(
+    Files { ..three_roads(), scenarios: "scenario,closed_road,closed_road_2\nflood,Lane,Ford" },
+    `c: line 1: "closed_road_2" wouldn't be read; each closed road needs its own row`,
+  )
 }
 
 test "a limit holds when its heading is written with spaces" with scenarios {
@@ -1026,14 +947,15 @@ test "a limit holds when its heading is written with spaces" with scenarios {
 
     """
 
-  expect_supplies(
+  files = from_words(
     roads: "Lane,Home,Hill,1 Ford,Home,Hill,2 Quay,Home,Hill,3",
     shelters: "Hall,Home,0,0,0,0,0,0 Annex,Hill,0,0,0,0,0,1",
     households: "Ash,Home,1,0,0,0,0",
-    closures: "calm,",
-    stdout: stdout,
+    scenarios: "calm,",
     more_headings: ",Max extra beds",
   )
+
+  expect_output(files, stdout, options: "--supplies")
 }
 
 test "addresses, commas and headings as people write them are read" with scenarios {
@@ -1058,15 +980,19 @@ test "addresses, commas and headings as people write them are read" with scenari
 
     """
 
-  with_three_roads(() => {
-    write_rows("h", "household,address,place,standard,accessible,powered,both,pets", [
-      "Ash,\"Flat 2, 1 Mill Row\nHome, North County\",Home,1,0,0,0,0",
-      "Birch,,Home,2,0,0,0,0",
-    ])
+  households = """
+    household,address,place,standard,accessible,powered,both,pets
+    Ash,"Flat 2, 1 Mill Row
+    Home, North County",Home,1,0,0,0,0
+    Birch,,Home,2,0,0,0,0
+    """
 
-    write_rows("c", "Scenario,Closed road,why", [`flood,Lane,"mud, rocks, trees, water"`])
-    expect run_command("r s h c") == CommandResult { stdout }
-  })
+  closures = """
+    Scenario,Closed road,why
+    flood,Lane,"mud, rocks, trees, water"
+    """
+
+  expect_output(Files { ..three_roads(), households, scenarios: closures }, stdout)
 }
 
 test "Turkish names match in capitals" with scenarios {
@@ -1088,13 +1014,14 @@ test "Turkish names match in capitals" with scenarios {
 
     """
 
-  expect_output(
+  files = from_words(
     roads: "Lane,Home,Hill,1 Ford,Home,Hill,2 Quay,Home,İzmir,1 Ridge,İZMİR,Kadıköy,2 Pass,KADIKÖY,Hill,3",
     shelters: "Hall,Hill,4,0,0,0,0",
     households: "Ash,Home,1,0,0,0,0",
-    closures: "Fırtına,Lane FIRTINA,Ford",
-    stdout: stdout,
+    scenarios: "Fırtına,Lane FIRTINA,Ford",
   )
+
+  expect_output(files, stdout)
 }
 
 test "apostrophes and hyphens that look the same match, but accents don't" with scenarios {
@@ -1116,23 +1043,20 @@ test "apostrophes and hyphens that look the same match, but accents don't" with 
 
     """
 
-  with_three_roads(() => {
-    write_rows("r", "road,from,to,km", [
-      "Lane,Home,St John's,1",
-      "Ford,St John’s,Mid-Town,2",
-      "Quay,Mid\u{2011}Town,Hill,3",
-      "Ridge,Home,Pena,1",
-      "Pass,Peña,Hill,1",
-    ])
+  roads = """
+    road,from,to,km
+    Lane,Home,St John's,1
+    Ford,St John’s,Mid-Town,2
+    Quay,Mid\u{2011}Town,Hill,3
+    Ridge,Home,Pena,1
+    Pass,Peña,Hill,1
+    """
 
-    expect run_command("r s h c") == CommandResult { stdout }
-  })
+  expect_output(Files { ..three_roads(), roads }, stdout)
 }
 
 test "a household that only differs by its apostrophe is listed twice" with scenarios {
-  with_files(() => {
-    households = "O'Neil,Home,1,0,0,0,0 O’Neil,Home,1,0,0,0,0"
-    write_files("Lane,Home,Hill,1", "Hall,Hill,4,0,0,0,0", households, "calm,")
-    expect run_command("r s h c") == refusal(`h: line 3: household "O’Neil" is listed twice`)
-  })
+  households = "O'Neil,Home,1,0,0,0,0 O’Neil,Home,1,0,0,0,0"
+  files = from_words("Lane,Home,Hill,1", "Hall,Hill,4,0,0,0,0", households, "calm,")
+  expect_refusal(files, `h: line 3: household "O’Neil" is listed twice`)
 }
