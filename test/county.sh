@@ -17,3 +17,6 @@ echo "supplies took $(( $(date +%s) - start )) s"
 # One household at a time, with no spares, the list has 482 beds and 1,070 pet spaces.
 grep '^Total ' report | tee total
 awk '$2 + $3 + $4 + $5 > 482 * 1.05 || $6 > 1070 * 1.05 { exit 1 }' total
+
+# The same files give the same list on any machine, even in a hurry.
+[ "$(tr -s ' ' < total)" = 'Total 26 297 152 23 1094' ]

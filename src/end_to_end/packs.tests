@@ -201,6 +201,67 @@ test "a pack doesn't take a shelter past its limit" with scenarios {
   expect_output(files, stdout, options: "--supplies --pack 10")
 }
 
+test "each shelter's rounding stops at its own limit" with scenarios {
+  stdout = """
+    == Without supplies ==
+    Households (people)  placed  turned away  cut off
+      flood               0 (0)       2 (47)    0 (0)
+
+    == Supplies ==
+    To add    standard  accessible  powered  accessible+powered  pets
+      School        37           0        0                   0     0
+      Hall          19           0        1                   0     2
+    Total           56           0        1                   0     2
+
+    == With supplies ==
+    Households (people)  placed  turned away  cut off
+      flood              2 (47)        0 (0)    0 (0)
+
+    """
+
+  files = from_words(
+    roads: "Bridge,West,East,1",
+    shelters: "School,West,0,0,0,0,0,37 Hall,East,0,0,0,0,0,20",
+    households: "Hostel,West,34,0,0,0,0 Farm,East,12,0,1,0,2",
+    scenarios: "flood,Bridge",
+    more_headings: limit_heading,
+  )
+
+  expect_output(files, stdout, options: "--supplies --pack 10")
+}
+
+test "spare cots may let in a large household, which costs a smaller one its place" with scenarios {
+  stdout = """
+    == Without supplies ==
+    Households (people)  placed  turned away  cut off
+      calm                1 (2)        2 (7)    0 (0)
+
+    == Supplies ==
+    To add  standard  accessible  powered  accessible+powered  pets
+      Hall         5           0        0                   0     0
+    Total          5           0        0                   0     0
+
+    == With supplies ==
+    Households (people)  placed  turned away  cut off
+      calm                2 (7)        1 (2)    0 (0)
+
+    == Still not placed: calm ==
+      Birch (needs 2 standard) fits no shelter that it can reach
+        Hall lacks beds (2 needed, 0 of 7 left)
+
+    """
+
+  files = from_words(
+    roads: "Lane,Home,Hill,1",
+    shelters: "Hall,Hill,2,0,0,0,0,5",
+    households: "Ash,Home,1,0,0,0,0 Birch,Home,2,0,0,0,0 Cole,Home,6,0,0,0,0",
+    scenarios: "calm,",
+    more_headings: limit_heading,
+  )
+
+  expect_output(files, stdout, options: "--supplies --pack 4")
+}
+
 test "a list that no file could hold is still printed" with scenarios {
   files = from_words(
     "Lane,Mill,East,1.0",

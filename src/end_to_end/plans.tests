@@ -39,6 +39,76 @@ test "each scenario is printed, and then the summary" with scenarios {
   expect_output(one_household(), stdout)
 }
 
+test "a better bed than someone needs is named with the one that it replaces" with scenarios {
+  stdout = """
+    == calm ==
+    Closed roads: none
+
+    Placed
+      Abara goes to Hall
+        beds: 1 standard, 1 powered in place of standard, 1 accessible+powered in place of standard
+        route: Home -[Lane]-> Hill (1.25 km)
+      Brandt goes to Hall
+        beds: 1 accessible, 1 accessible+powered in place of accessible
+        route: Home -[Lane]-> Hill (1.25 km)
+
+    Capacity left  standard  accessible  powered  accessible+powered    pets
+      Hall           0 of 1      0 of 1   0 of 1              0 of 2  0 of 0
+
+    == Summary ==
+    Households (people)  placed  turned away  cut off
+      calm                2 (5)        0 (0)    0 (0)
+
+    """
+
+  files = from_words(
+    roads: "Lane,Home,Hill,1.25",
+    shelters: "Hall,Hill,1,1,1,2,0",
+    households: "Abara,Home,3,0,0,0,0 Brandt,Home,0,2,0,0,0",
+    scenarios: "calm,",
+  )
+
+  expect_output(files, stdout)
+}
+
+test "a household moves to make room, and a reason names each lack" with scenarios {
+  stdout = """
+    == calm ==
+    Closed roads: none
+
+    Placed
+      Abara goes to Annex
+        beds: 1 accessible
+        route: Home -[Ford]-> East (2 km)
+      Brandt goes to Hall
+        beds: 1 accessible; 1 pet
+        route: Home -[Lane]-> Hill (1 km)
+
+    Not placed
+      Chen (needs 1 powered; 1 pet) fits no shelter that it can reach
+        Hall lacks powered beds (1 needed, it has none) and pet spaces (1 needed, 0 of 1 left)
+        Annex lacks powered beds (1 needed, it has none) and pet spaces (1 needed, it has none)
+
+    Capacity left  standard  accessible  powered  accessible+powered    pets
+      Hall           0 of 0      0 of 1   0 of 0              0 of 0  0 of 1
+      Annex          0 of 0      0 of 1   0 of 0              0 of 0  0 of 0
+
+    == Summary ==
+    Households (people)  placed  turned away  cut off
+      calm                2 (2)        1 (1)    0 (0)
+
+    """
+
+  files = from_words(
+    roads: "Lane,Home,Hill,1 Ford,Home,East,2",
+    shelters: "Hall,Hill,0,1,0,0,1 Annex,East,0,1,0,0,0",
+    households: "Abara,Home,0,1,0,0,0 Brandt,Home,0,1,0,0,1 Chen,Home,0,0,1,0,1",
+    scenarios: "calm,",
+  )
+
+  expect_output(files, stdout)
+}
+
 test "the note names those that it counts, with needs first and then by the file" with scenarios {
   // In each of two towns, nine halls have three beds each, and eleven couples want them.
   var roads = "", shelters = "", households = "", placed = "", not_placed = "", left = ""

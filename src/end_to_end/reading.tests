@@ -23,6 +23,17 @@ test "a mistake in a file is reported by line, and no plan is printed" with scen
   })
 }
 
+test "a household at a place that's on no road is refused" with scenarios {
+  files = from_words(
+    roads: "Lane,Home,Hill,1 Ford,Home,Hill,2",
+    shelters: "Hall,Hill,4,0,0,0,0",
+    households: "Ash,Home,1,0,0,0,0 Birch,Hom,1,0,0,0,0",
+    scenarios: "calm,",
+  )
+
+  expect_refusal(files, `h: line 3: no road starts or ends at "Hom"`)
+}
+
 test "an empty limit is refused, but only with --supplies" with scenarios {
   files = from_words(
     roads: "Lane,Mill,East,1.0",
@@ -66,6 +77,13 @@ test "a second column of closed roads isn't left open" with scenarios {
   expect_refusal(
     Files { ..three_roads(), scenarios: "scenario,closed_road,closed_road_2\nflood,Lane,Ford" },
     `c: line 1: "closed_road_2" wouldn't be read; each closed road needs its own row`,
+  )
+}
+
+test "a closed road with no heading isn't left open" with scenarios {
+  expect_refusal(
+    Files { ..three_roads(), scenarios: "scenario,closed_road,\ncalm,,\nflood,Lane,Ford\n" },
+    `c: line 3: "Ford" has no heading; give each closed road a row of its own`,
   )
 }
 
@@ -132,6 +150,42 @@ test "addresses, commas and headings as people write them are read" with scenari
     """
 
   expect_output(Files { ..three_roads(), households, scenarios: closures }, stdout)
+}
+
+test "a spreadsheet's export is read, with its own order, padding and extra columns"
+    with scenarios {
+  stdout = """
+    == flood ==
+    Closed roads: Ford
+
+    Placed
+      Lund, J goes to Hall
+        beds: 2 standard
+        route: Home -[Lane]-> Hill (1.235 km)
+
+    Not placed
+      Chen (needs 1 accessible, 1 powered) fits no shelter that it can reach
+        Hall lacks accessible or powered beds (2 needed, 1 of 1 left)
+
+    Capacity left  standard  accessible  powered  accessible+powered    pets
+      Hall           3 of 5      0 of 0   0 of 0              1 of 1  0 of 0
+
+    == Summary ==
+    Households (people)  placed  turned away  cut off
+      flood               1 (2)        1 (2)    0 (0)
+
+    """
+
+  files = Files {
+    roads: "\u{feff}KM,To,From,Road\r\n1.23456,Hill,Home,Lane\r\n2,Hill,Home,Ford\r\n",
+    shelters: "Place,Shelter,Pets,Both,Powered,Accessible,Standard,max_extra_beds,closed_road_2\r\n"
+      + "Hill,Hall,0,1,0,0,5,unknown,x\r\n",
+    households: "household,place,standard,accessible,powered,both,pets,\r\n"
+      + "Chen,Home,0,1,1,0,0,phoned\r\n,,,,,,,\r\n\"Lund, J\", home ,2,0,0,0,0,\r\n",
+    scenarios: ",scenario,closed_road,\r\n1,flood,Ford,\r\n",
+  }
+
+  expect_output(files, stdout)
 }
 
 test "Turkish names match in capitals" with scenarios {

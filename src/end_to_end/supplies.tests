@@ -167,6 +167,47 @@ test "the scenario that turns away the most people is served first" with scenari
   expect_output(files, stdout, options: "--supplies")
 }
 
+test "what's added for the worst scenario can serve all the others" with scenarios {
+  stdout = """
+    == Without supplies ==
+    Households (people)  placed  turned away  cut off
+      calm                2 (3)        0 (0)    0 (0)
+      wind                1 (1)        1 (2)    0 (0)
+      flood               1 (2)        1 (1)    0 (0)
+      fog                 2 (3)        0 (0)    0 (0)
+      ice                 0 (0)        2 (3)    0 (0)
+      surge               0 (0)        0 (0)    2 (3)
+
+    == Supplies ==
+    To add  standard  accessible  powered  accessible+powered  pets
+      Barn         3           0        0                   0     0
+    Total          3           0        0                   0     0
+
+    == With supplies ==
+    Households (people)  placed  turned away  cut off
+      calm                2 (3)        0 (0)    0 (0)
+      wind                2 (3)        0 (0)    0 (0)
+      flood               2 (3)        0 (0)    0 (0)
+      fog                 2 (3)        0 (0)    0 (0)
+      ice                 2 (3)        0 (0)    0 (0)
+      surge               0 (0)        0 (0)    2 (3)
+
+    == Still not placed: surge ==
+      Ash (needs 2 standard) is cut off: no open roads lead from Home to a shelter
+      Birch (needs 1 standard) is cut off: no open roads lead from Home to a shelter
+
+    """
+
+  files = from_words(
+    roads: "Lane,Home,Hill,1 Ford,Home,East,2 Quay,Home,Dock,3",
+    shelters: "School,Hill,2,0,0,0,0 Hall,East,1,0,0,0,0 Barn,Dock,0,0,0,0,0",
+    households: "Ash,Home,2,0,0,0,0 Birch,Home,1,0,0,0,0",
+    scenarios: "calm, wind,Lane flood,Ford fog,Quay ice,Lane ice,Ford surge,Lane surge,Ford surge,Quay",
+  )
+
+  expect_output(files, stdout, options: "--supplies")
+}
+
 test "supplies serve more scenarios than are planned at once, each in its own row" with scenarios {
   // Each scenario leaves one road open, and only the odd ones lead to a bed.
   var roads = "", shelters = "", closures = "", rows = ""
