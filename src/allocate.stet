@@ -17,7 +17,7 @@ import ./trade
 pub data Allocation {
   shelter_of: List<Int?>,  // For each party.
   doubts: List<Int>,       // The unplaced parties that a longer search might have found room for.
-  trades: Int,             // How many searches went on to `trade`, which is the slow kind.
+  slow_searches: Int,
 }
 
 // After this many searches have given up, a round makes only quick ones. Otherwise a crowded
@@ -68,10 +68,10 @@ pub fn solve(take problem: Problem, patience: Int = max_fruitless_searches) -> A
 
   // A doubt lasts until the party is placed. A later search may well find that there's no room, but
   // only because those who ranked lower have taken it.
-  var tally = settle(edit packing, with_needs, :no_spilling, patience)
-  tally.add(admit_with_spilling(edit packing, with_needs, patience))
-  tally.add(admit_the_rest(edit packing, with_needs, without_needs, patience))
-  doubts = queue.filter(party => packing.shelter_of[party] is none and tally.doubts.has(party))
+  var log = settle(edit packing, with_needs, :no_spilling, patience)
+  log.add(admit_with_spilling(edit packing, with_needs, patience))
+  log.add(admit_the_rest(edit packing, with_needs, without_needs, patience))
+  doubts = queue.filter(party => packing.shelter_of[party] is none and log.doubts.has(party))
   prove every party in 0..packing.shelter_of.size {
     with_needs.has(party) == is_with_needs(district, party)
   }
@@ -84,15 +84,15 @@ pub fn solve(take problem: Problem, patience: Int = max_fruitless_searches) -> A
     fairness.leaving_frees_room(district, packing.shelter_of, district.parties[party].people)
   }
 
-  Allocation { shelter_of: packing.shelter_of, doubts, trades: tally.trades }
+  Allocation { shelter_of: packing.shelter_of, doubts, slow_searches: log.slow_searches }
 }
 
-// Every party that was in doubt at any of its turns, and how many searches went on to `trade`.
-type Tally { doubts: Set<Int> = Set(), trades: Int = 0 }
+// Every party that was in doubt at any of its turns, and how often `search` had to be slow.
+type SearchLog { doubts: Set<Int> = Set(), slow_searches: Int = 0 }
 
-fn Tally.add(edit self, other: Tally) {
+fn SearchLog.add(edit self, other: SearchLog) {
   @doubts.add_all(other.doubts)
-  @trades += other.trades
+  @slow_searches += other.slow_searches
 }
 
 // Nobody outside the queue has a place.
@@ -123,7 +123,7 @@ spec fn are_those_without_needs(problem: Problem, queue: [Int]) -> Bool {
 }
 
 // Round 2, in which those who would borrow the fewest beds go first.
-fn admit_with_spilling(edit packing: Packing, with_needs: [Int], patience: Int) -> Tally {
+fn admit_with_spilling(edit packing: Packing, with_needs: [Int], patience: Int) -> SearchLog {
   proved require packing.overfills_none(), places_only(packing, with_needs)
   claim packing.problem == old packing.problem, packing.overfills_none()
   claim places_only(packing, with_needs),
@@ -131,17 +131,17 @@ fn admit_with_spilling(edit packing: Packing, with_needs: [Int], patience: Int) 
   claim swap.misses_none(packing, :any_bed)
 
   queue = with_needs.sorted_by(party => packing.people(party).standard)
-  var tally = Tally {}
+  var log = SearchLog {}
 
   // This ends because each reclaim places one more party that has no member without needs, and such
   // a party never loses its place.
   loop {
-    tally.add(settle(edit packing, queue, :any_bed, patience))
+    log.add(settle(edit packing, queue, :any_bed, patience))
 
     // Swaps wait for any reclaim, or they'd decide which of two like parties is turned out.
     if try_reclaim(edit packing, queue) { continue }
     shorten_trips(edit packing, queue, :any_bed)
-    if not try_reclaim(edit packing, queue) { return tally }
+    if not try_reclaim(edit packing, queue) { return log }
   }
 }
 
@@ -212,7 +212,7 @@ fn admit_the_rest(
   with_needs: [Int],
   without_needs: [Int],
   patience: Int,
-) -> Tally {
+) -> SearchLog {
   proved require packing.overfills_none()
   proved require are_those_without_needs(packing.problem, without_needs)
   proved require every party, place in packing.shelter_of {
@@ -227,11 +227,11 @@ fn admit_the_rest(
   claim withholds_none(packing.problem, needs_only(packing.problem, packing.shelter_of), with_needs)
 
   var trial = packing
-  tally = settle(edit trial, without_needs, :any_bed, patience)
+  log = settle(edit trial, without_needs, :any_bed, patience)
   shorten_trips(edit trial, without_needs, :any_bed)
   if is_fair(trial, with_needs, without_needs) {
     packing = trial
-    return tally
+    return log
   }
 
   fallback = settle(edit packing, without_needs, :needs_stay, patience)
@@ -279,19 +279,17 @@ fn is_fair(take packing: Packing, with_needs: [Int], without_needs: [Int]) -> Bo
 
 // Admits parties and tidies until nothing changes, since any move can open a way in for a party
 // whose search gave up.
-fn settle(edit packing: Packing, queue: [Int], terms: Terms, take patience: Int) -> Tally {
+fn settle(edit packing: Packing, queue: [Int], terms: Terms, take patience: Int) -> SearchLog {
   proved require packing.overfills_none()
   claim packing.follows(old packing, queue, terms)
   claim if terms.may_spill { overlooks_none(packing, queue) }
 
   everyone = ranked(packing)
-  var tally = Tally {}
+  var log = SearchLog {}
   loop {
-    pass = admit_each(edit packing, queue, terms, edit patience)
-    tally.doubts.extend(pass.doubts)
-    tally.trades += pass.trades
+    has_admitted = admit_each(edit packing, queue, terms, edit patience, edit log)
     has_moved = tidy.improve(edit packing, everyone, terms)
-    if not pass.has_admitted and not has_moved { return tally }
+    if not has_admitted and not has_moved { return log }
   }
 }
 
@@ -308,17 +306,21 @@ fn shorten_trips(edit packing: Packing, queue: [Int], terms: Terms) {
   while swap.improve(edit packing, terms) { _ = settle(edit packing, queue, terms, patience: 0) }
 }
 
-type Pass { has_admitted: Bool = false, doubts: List<Int> = [], trades: Int = 0 }
-
-// Offers each unplaced party a place, in turn.
-fn admit_each(edit packing: Packing, queue: [Int], terms: Terms, edit patience: Int) -> Pass {
+// Offers each unplaced party a place, in turn. Returns whether any got one.
+fn admit_each(
+  edit packing: Packing,
+  queue: [Int],
+  terms: Terms,
+  edit patience: Int,
+  edit log: SearchLog,
+) -> Bool {
   proved require packing.overfills_none()
   claim packing.follows(old packing, queue, terms)
-  claim if terms.may_spill and not result.has_admitted { overlooks_none(packing, queue) }
+  claim if terms.may_spill and not result { overlooks_none(packing, queue) }
 
-  var pass = Pass {}, impossible = List<Counts>(), given_up = List<Counts>()
+  var has_admitted = false, impossible = List<Counts>(), given_up = List<Counts>()
   for at, party in queue {
-    invariant if terms.may_spill and not pass.has_admitted {
+    invariant if terms.may_spill and not has_admitted {
       overlooks_none(packing, queue[..at])
         and every people in impossible { not packing.has_room(people) }
         and every people in given_up { not packing.has_room(people) }
@@ -330,12 +332,12 @@ fn admit_each(edit packing: Packing, queue: [Int], terms: Terms, edit patience: 
     people = packing.people(party)
     if not packing.has_room_in_total(people, terms) or exceeds_any(people, impossible) { continue }
     if exceeds_any(people, given_up) {
-      pass.doubts.push(party)
+      log.doubts.add(party)
       continue
     }
 
     verdict = if patience > 0 {
-      search(packing, party, terms, edit pass.trades)
+      search(packing, party, terms, edit log)
     } else {
       reshuffle.find_quickly(packing, party, terms)
     }
@@ -343,26 +345,26 @@ fn admit_each(edit packing: Packing, queue: [Int], terms: Terms, edit patience: 
     match verdict {
       :found(opening) => {
         opening.apply(edit packing, party)
-        pass.has_admitted = true
+        has_admitted = true
       }
       // A search that couldn't move households with needs hasn't tried everything.
       :impossible if terms.may_move_needs => impossible.push(people)
       :impossible | :gave_up => {
         if verdict is :gave_up { patience -= 1 }
         given_up.push(people)
-        pass.doubts.push(party)
+        log.doubts.add(party)
       }
     }
   }
 
-  pass
+  has_admitted
 }
 
-// Rule 4 is at stake for a party with needs, so it gets a second kind of search.
-fn search(packing: Packing, party: Int, terms: Terms, edit trades: Int) -> reshuffle.Verdict {
+// Rule 4 is at stake for a party with needs, so it gets a second kind of search, which is slow.
+fn search(packing: Packing, party: Int, terms: Terms, edit log: SearchLog) -> reshuffle.Verdict {
   verdict = reshuffle.find(packing, party, terms)
   if verdict is :gave_up and packing.people(party).has_needs() {
-    trades += 1
+    log.slow_searches += 1
     if trade.find(packing, party, terms) is some(opening) { return :found(opening) }
   }
 

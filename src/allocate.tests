@@ -49,9 +49,9 @@ test "a search that gives up leaves a doubt, and one that finishes doesn't" {
 test "the slow searches are counted, and only a household with needs gets one" {
   // The first pair that's left out gets one at each turn, and has two turns in round 1 and one in
   // round 2.
-  expect solve(problem("aaaaa ".repeat(20), "aa ".repeat(42))).trades == 3
-  expect solve(problem("sssss ".repeat(20), "ss ".repeat(42))).trades == 0
-  expect solve(problem("b a", "a p")).trades == 0
+  expect solve(problem("aaaaa ".repeat(20), "aa ".repeat(42))).slow_searches == 3
+  expect solve(problem("sssss ".repeat(20), "ss ".repeat(42))).slow_searches == 0
+  expect solve(problem("b a", "a p")).slow_searches == 0
 }
 
 test "a household that ranks lower doesn't take room that many moves would make" {
@@ -126,8 +126,9 @@ test "round 3 can't leave a household with needs one move from a bed" {
 }
 
 test "once patience has run out, one move is still found, and the rest is a doubt" {
-  var packing = packed("b a aaaa aaa", "a p aaa aa aa", "0-23-"), patience = 0
-  expect admit_each(edit packing, [1, 4], :any_bed, edit patience).doubts == [4]
+  var packing = packed("b a aaaa aaa", "a p aaa aa aa", "0-23-"), patience = 0, log = SearchLog {}
+  _ = admit_each(edit packing, [1, 4], :any_bed, edit patience, edit log)
+  expect log.doubts.keys() == [4]
   expect picture(packing.shelter_of) == "1023-"
 }
 

@@ -24,7 +24,7 @@ pub data Plan {
   outcomes: List<Outcome>,  // For each household.
   left: List<Counts>,       // For each shelter.
   doubts: List<Int> = [],   // The unplaced households that a longer search might have placed.
-  trades: Int = 0,          // How many searches of the slow kind it took to make.
+  slow_searches: Int = 0,
 }
 
 pub fn Plan.leaves_anyone_out(self) -> Bool { @outcomes.any(outcome => outcome is not :placed(_)) }
@@ -100,7 +100,7 @@ fn Plan.add_district(edit self, region: Region, roads: RoadMap, district: Distri
   spec solved = problem
   allocation = allocate.solve(problem, patience)
   for party in allocation.doubts { @doubts.push(district.households[party]) }
-  @trades += allocation.trades
+  @slow_searches += allocation.slow_searches
 
   (guests, unplaced) = guest_lists(district, allocation.shelter_of)
   prove every at, shelter in district.shelters { can_take(region, shelter, guests[at]) } by {

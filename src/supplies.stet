@@ -78,12 +78,12 @@ pub type Pack = Int where 1 <= it <= 1000
 // Each miss adds a little, and then every scenario has to be planned again. So once a large
 // region's passes have taken many slow searches, they hurry. Only tests change the limits.
 pub type Pace {
-  min_households: Int = 1000,  // A smaller region never hurries.
-  trades_left: Int = 50,       // This many take a few seconds. Most regions need none.
+  min_households: Int = 1000,    // A smaller region never hurries.
+  slow_searches_left: Int = 50,  // This many take a few seconds. Most regions need none.
   is_hurried: Bool = false,
 }
 
-fn Pace.is_slow(self) -> Bool { @trades_left <= 0 }
+fn Pace.is_slow(self) -> Bool { @slow_searches_left <= 0 }
 
 fn Pace.should_start_hurrying(self, region: Region) -> Bool {
   not @is_hurried and @is_slow() and region.households.size >= @min_households
@@ -284,7 +284,7 @@ fn plan_next(edit latest: List<Shortfall>, edit pace: Pace, supplied: Region, to
   batch = to_come.first_items(count).filter(at => not latest[at].is_for(supplied))
   plans = parallel.map(batch, at => plan.make(supplied, supplied.scenarios[at]))
   for turn, made in take plans {
-    pace.trades_left -= made.trades
+    pace.slow_searches_left -= made.slow_searches
     latest[batch[turn]] = Shortfall(supplied, made)
   }
 }

@@ -15,7 +15,7 @@ fn list_for(region: Region, pack: Pack = 1, pace: Pace = Pace {}) -> List<Counts
 }
 
 // Hurries from the first addition, however small the region is.
-const in_a_hurry = Pace { min_households: 0, trades_left: 0 }
+const in_a_hurry = Pace { min_households: 0, slow_searches_left: 0 }
 
 // Everyone is in one place. There's a word for each shelter and each household, and a dash is a
 // shelter with nothing.
@@ -126,8 +126,9 @@ test "spares are counted across the shelters" {
 
 test "only a large region hurries, and only after many slow searches" {
   expect list_for(village("-", "s ".repeat(1000)))[0].standard == 1000
-  expect list_for(village("-", "s ".repeat(999)), pace: Pace { trades_left: 0 })[0].standard == 999
-  expect list_for(village("-", "s ".repeat(1000)), pace: Pace { trades_left: 0 })[0].standard
+  expect list_for(village("-", "s ".repeat(999)), pace: Pace { slow_searches_left: 0 })[0].standard
+    == 999
+  expect list_for(village("-", "s ".repeat(1000)), pace: Pace { slow_searches_left: 0 })[0].standard
     == 1066
 }
 
