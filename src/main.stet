@@ -5,15 +5,15 @@
 
 import cli
 import io
-import parallel
 import system
 import ./audit
 import ./input
 import ./plan { Plan }
+import ./plan_cache { PlanCache }
 import ./region { Region, Scenario }
 import ./report
 import ./rules
-import ./supplies { Pack, Shortfall }
+import ./supplies { Pack }
 
 // A plan is only printed or counted once the audit has passed it, and so it keeps the rules.
 claim before report.write_plan(_, _, printed, _) { audit.check(plan: printed) returned _ }
@@ -74,19 +74,18 @@ fn read_region(options: Options) -> Region {
   )
 }
 
-fn audited(region: Region, scenario: Scenario, take made: Plan) -> Plan {
+fn check_plan(region: Region, scenario: Scenario, made: Plan) {
   audit.check(region, scenario, made) catch fault {
     panic("a plan broke a rule, which is a bug: {fault.name}")
   }
-
-  made
 }
 
 fn print_plans(region: Region) {
   io.with_stdout(add => {
     var summary = report.Summary()
     for scenario in region.scenarios {
-      made = audited(region, scenario, plan.make(region, scenario))
+      made = plan.make(region, scenario)
+      check_plan(region, scenario, made)
       report.write_plan(region, scenario, made, text => add(text))
       summary.add(region, scenario, made)
     }
@@ -98,21 +97,18 @@ fn print_plans(region: Region) {
 fn print_supplies(region: Region, pack: Pack) {
   claim before report.supplies_text(area, printed) { rules.is_in_packs(area, printed, pack) }
 
-  var before = report.Summary(), shortfalls = List<Shortfall>()
-  for batch in region.scenarios.chunks(supplies.plans_at_once(region)) {
-    plans = parallel.map(batch, scenario => plan.make(region, scenario))
-    for at, unchecked in take plans {
-      made = audited(region, batch[at], unchecked)
-      before.add(region, batch[at], made)
-      shortfalls.push(Shortfall(region, made))
-    }
-  }
+  var before = report.Summary()
+  var plans = PlanCache(region, (scenario, made) => {
+    check_plan(region, scenario, made)
+    before.add(region, scenario, made)
+  })
 
-  list = supplies.find(region, edit shortfalls, pack)
+  list = supplies.find(region, edit plans, pack)
   supplied = supplies.added_to(region, list)
   var after = report.Summary(), still_unplaced = ""
   for at, scenario in region.scenarios {
-    made = audited(supplied, scenario, shortfalls[at].plan_for(supplied, scenario))
+    made = plans.plan_for(supplied, at)
+    check_plan(supplied, scenario, made)
     audit.check_supplies(supplied, list, scenario, made) catch fault {
       panic("the supplies broke a rule, which is a bug: {fault.name}")
     }

@@ -1,11 +1,10 @@
 // Works out one list of beds and pet spaces to add, which has to serve every scenario. A list has
 // an item for each shelter.
 
-import parallel
 import ./addition
 import ./allocate
 import ./beds { Counts }
-import ./plan { Plan }
+import ./plan_cache { PlanCache, Shortfall }
 import ./region { Household, Region, Scenario, Shelter }
 import ./routes { RoadMap }
 import ./rules
@@ -24,51 +23,6 @@ type Group = with_needs | without_needs
 
 fn Group.has(self, people: Counts) -> Bool { people.has_needs() == (self is :with_needs) }
 
-// Plans are kept for the report while they have no more households than this between them. A
-// city's would take too much memory.
-const max_kept_households = 250_000
-
-// All that a pass needs to know of a plan.
-pub type Shortfall {
-  capacities: List<Counts>,  // The shelters as they were for the plan.
-  turned_away: List<Int>,
-  guests: List<Counts>,             // Each shelter's people and pets.
-  guests_with_needs: List<Counts>,  // The same, for just the households with needs.
-  kept: Plan?,
-}
-
-pub fn Shortfall.new(region: Region, take made: Plan) -> Shortfall {
-  var turned_away = List<Int>(), guests = nothing(region), guests_with_needs = nothing(region)
-  for number, Household { people, .. } in region.households {
-    match made.outcomes[number] {
-      :cut_off => {}
-      :turned_away(_) => turned_away.push(number)
-      :placed(stay) => {
-        guests[stay.shelter] = guests[stay.shelter].plus(people)
-        if people.has_needs() {
-          guests_with_needs[stay.shelter] = guests_with_needs[stay.shelter].plus(people)
-        }
-      }
-    }
-  }
-
-  is_small = region.households.size * region.scenarios.size <= max_kept_households
-  kept = if is_small { some(made) } else { none }
-  Shortfall { capacities: capacities_of(region), turned_away, guests, guests_with_needs, kept }
-}
-
-// The same shelters always give the same plan, and making one can take seconds.
-fn Shortfall.is_for(self, supplied: Region) -> Bool { @capacities == capacities_of(supplied) }
-
-// The plan for this shortfall's scenario. It's only made again if it has to be.
-pub fn Shortfall.plan_for(self, supplied: Region, scenario: Scenario) -> Plan {
-  if @is_for(supplied) and @kept is some(made) { made } else { plan.make(supplied, scenario) }
-}
-
-fn capacities_of(region: Region) -> List<Counts> {
-  region.shelters.map(shelter => shelter.capacity)
-}
-
 fn nothing(region: Region) -> List<Counts> { region.shelters.map(_ => Counts {}) }
 
 // How many standard beds come in a pack.
@@ -78,39 +32,39 @@ pub type Pack = Int where 1 <= it <= 1000
 // Each miss adds a little, and then every scenario has to be planned again. So once a large
 // region's passes have taken many slow searches, they hurry. Only tests change the limits.
 pub type Pace {
-  min_households: Int = 1000,    // A smaller region never hurries.
-  slow_searches_left: Int = 50,  // This many take a few seconds. Most regions need none.
+  min_households: Int = 1000,   // A smaller region never hurries.
+  min_slow_searches: Int = 50,  // This many take a few seconds. Most regions need none.
   is_hurried: Bool = false,
 }
 
-fn Pace.is_slow(self) -> Bool { @slow_searches_left <= 0 }
-
-fn Pace.should_start_hurrying(self, region: Region) -> Bool {
-  not @is_hurried and @is_slow() and region.households.size >= @min_households
+fn Pace.should_start_hurrying(self, region: Region, plans: PlanCache) -> Bool {
+  not @is_hurried
+    and plans.slow_searches >= @min_slow_searches
+    and region.households.size >= @min_households
 }
 
-// `shortfalls` is each scenario's, without supplies at first, and with the list at the end.
+// `plans` are without supplies at first, and with the list at the end.
 pub fn find(
   region: Region,
-  edit shortfalls: List<Shortfall>,
+  edit plans: PlanCache,
   pack: Pack = 1,
   first_pace: Pace = Pace {},
 ) -> List<Counts> {
   claim rules.keeps_limits(region, result), rules.is_in_packs(region, result, pack)
 
-  order = List.filled_by(shortfalls.size, at => Int(at)).sorted_by(at => {
-    -shortfalls[at].turned_away.sum(number => region.households[number].people.total())
+  order = List.filled_by(region.scenarios.size, at => Int(at)).sorted_by(at => {
+    -plans.shortfall(at).turned_away.sum(number => region.households[number].people.total())
   })
 
   var pace = first_pace
-  var list = unrounded_list(edit shortfalls, edit pace, region, order)
-  fill_packs(edit list, edit shortfalls, edit pace, region, order, pack)
+  var list = unrounded_list(edit plans, edit pace, region, order)
+  fill_packs(edit list, edit plans, edit pace, region, order, pack)
   list
 }
 
 // Makes passes until they add nothing, or takes a short cut once they hurry.
 fn unrounded_list(
-  edit latest: List<Shortfall>,
+  edit plans: PlanCache,
   edit pace: Pace,
   region: Region,
   order: [Int],
@@ -122,20 +76,20 @@ fn unrounded_list(
   // Where space is limited, those with needs in every scenario get it first, even in a hurry.
   var may_cut_short = region.shelters.all(shelter => shelter.max_extra_beds is none)
   while not (pace.is_hurried and may_cut_short) {
-    if pass(edit list, edit latest, edit pace, region, order, :with_needs) { continue }
+    if pass(edit list, edit plans, edit pace, region, order, :with_needs) { continue }
     if pace.is_hurried { break }
-    if not pass(edit list, edit latest, edit pace, region, order, :without_needs) { return list }
+    if not pass(edit list, edit plans, edit pace, region, order, :without_needs) { return list }
     may_cut_short = true
   }
 
   // What houses the worst scenario, with some to spare, usually houses the others at the first try.
   // Its households with needs have had a turn already.
   for _ in 0..2 {
-    _ = pass(edit list, edit latest, edit pace, region, order.first_items(1), :without_needs)
+    _ = pass(edit list, edit plans, edit pace, region, order.first_items(1), :without_needs)
   }
 
   list = with_spares(list, region)
-  serve_all(edit list, edit latest, edit pace, region, order)
+  serve_all(edit list, edit plans, edit pace, region, order)
   list
 }
 
@@ -170,14 +124,10 @@ fn spares_for(items: Counts) -> Counts {
 }
 
 // Rule 14, which compares two lists. This is only here to be proved.
-pub fn packs_never_give_less(
-  region: Region,
-  shortfalls: List<Shortfall>,
-  pack: Pack,
-) -> ProofOnly<Bool> {
+pub fn packs_never_give_less(region: Region, plans: PlanCache, pack: Pack) -> ProofOnly<Bool> {
   claim result
 
-  var first = copy shortfalls, second = copy shortfalls
+  var first = copy plans, second = copy plans
   in_packs = find(region, edit first, pack)
   singly = find(region, edit second)
   proof_only(rules.gives_no_less(in_packs, singly))
@@ -187,7 +137,7 @@ pub fn packs_never_give_less(
 // others, so anyone whom the rounded list turns away is served too (rule 11).
 fn fill_packs(
   edit list: List<Counts>,
-  edit latest: List<Shortfall>,
+  edit plans: PlanCache,
   edit pace: Pace,
   region: Region,
   order: [Int],
@@ -199,7 +149,7 @@ fn fill_packs(
 
   // This ends because there's only more to round if the passes have added something.
   while round_up(edit list, region, pack) {
-    serve_all(edit list, edit latest, edit pace, region, order)
+    serve_all(edit list, edit plans, edit pace, region, order)
   }
 }
 
@@ -223,7 +173,7 @@ fn rounded(extra: Counts, shelter: Shelter, pack: Pack) -> Counts {
 // Makes passes until they add nothing.
 fn serve_all(
   edit list: List<Counts>,
-  edit latest: List<Shortfall>,
+  edit plans: PlanCache,
   edit pace: Pace,
   region: Region,
   order: [Int],
@@ -234,15 +184,15 @@ fn serve_all(
   // This ends because a shelter only gets more of something while it's short of something, and it
   // can't be short of what it has enough of for the whole region.
   loop {
-    if pass(edit list, edit latest, edit pace, region, order, :with_needs) { continue }
-    if not pass(edit list, edit latest, edit pace, region, order, :without_needs) { return }
+    if pass(edit list, edit plans, edit pace, region, order, :with_needs) { continue }
+    if not pass(edit list, edit plans, edit pace, region, order, :without_needs) { return }
   }
 }
 
-// `latest` is each scenario's latest shortfall. Returns whether anything was added.
+// Returns whether anything was added.
 fn pass(
   edit list: List<Counts>,
-  edit latest: List<Shortfall>,
+  edit plans: PlanCache,
   edit pace: Pace,
   region: Region,
   order: [Int],
@@ -253,40 +203,18 @@ fn pass(
 
   before = copy list
   for turn, at in order {
-    supplied = added_to(region, list)
-    if not latest[at].is_for(supplied) {
-      plan_next(edit latest, edit pace, supplied, order[turn..])
-    }
-
+    plans.update(added_to(region, list), order[turn..])
     had = copy list
-    serve(edit list, region, region.scenarios[at], latest[at], group)
+    serve(edit list, region, region.scenarios[at], plans.shortfall(at), group)
 
     // This waits for an addition, since every plan is then out of date anyway.
-    if list != had and pace.should_start_hurrying(region) {
+    if list != had and pace.should_start_hurrying(region, plans) {
       pace.is_hurried = true
       break
     }
   }
 
   list != before
-}
-
-// How many plans to make side by side. A city's each take too much memory for that.
-pub fn plans_at_once(region: Region) -> Size {
-  if region.households.size <= 25_000 { 4 } else { 1 }
-}
-
-// Plans the first of the scenarios that are to come. If that's slow, the next few are planned
-// too, on other cores. That never changes the list, since a pass only uses a plan that's up to
-// date.
-fn plan_next(edit latest: List<Shortfall>, edit pace: Pace, supplied: Region, to_come: [Int]) {
-  count = if pace.is_slow() { plans_at_once(supplied) } else { 1 }
-  batch = to_come.first_items(count).filter(at => not latest[at].is_for(supplied))
-  plans = parallel.map(batch, at => plan.make(supplied, supplied.scenarios[at]))
-  for turn, made in take plans {
-    pace.slow_searches_left -= made.slow_searches
-    latest[batch[turn]] = Shortfall(supplied, made)
-  }
 }
 
 // `shortfall` is the scenario's, with the list so far.

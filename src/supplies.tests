@@ -3,19 +3,17 @@ import ./audit
 import ./drawn
 import ./fixtures { counts, valley }
 import ./model
+import ./plan { Plan }
 import ./region { Road }
 
-fn shortfalls_of(region: Region) -> List<Shortfall> {
-  region.scenarios.map(scenario => Shortfall(region, plan.make(region, scenario)))
-}
-
+// Plans are made ahead from when the passes may hurry, so that the tests of one cover the other.
 fn list_for(region: Region, pack: Pack = 1, pace: Pace = Pace {}) -> List<Counts> {
-  var shortfalls = shortfalls_of(region)
-  find(region, edit shortfalls, pack, pace)
+  var plans = PlanCache(region, (_, _) => {}, plan_ahead_after: pace.min_slow_searches)
+  find(region, edit plans, pack, pace)
 }
 
 // Hurries from the first addition, however small the region is.
-const in_a_hurry = Pace { min_households: 0, slow_searches_left: 0 }
+const in_a_hurry = Pace { min_households: 0, min_slow_searches: 0 }
 
 // Everyone is in one place. There's a word for each shelter and each household, and a dash is a
 // shelter with nothing.
@@ -126,9 +124,9 @@ test "spares are counted across the shelters" {
 
 test "only a large region hurries, and only after many slow searches" {
   expect list_for(village("-", "s ".repeat(1000)))[0].standard == 1000
-  expect list_for(village("-", "s ".repeat(999)), pace: Pace { slow_searches_left: 0 })[0].standard
+  expect list_for(village("-", "s ".repeat(999)), pace: Pace { min_slow_searches: 0 })[0].standard
     == 999
-  expect list_for(village("-", "s ".repeat(1000)), pace: Pace { slow_searches_left: 0 })[0].standard
+  expect list_for(village("-", "s ".repeat(1000)), pace: Pace { min_slow_searches: 0 })[0].standard
     == 1066
 }
 
@@ -167,17 +165,10 @@ test "a hurried list passes the audit, and packs give no shelter less" (seed: u6
   for at, extra in list_for(region, pack, in_a_hurry) { expect extra.minus(singly[at]).is_real() }
 }
 
-test "a plan that's kept is only used for the shelters that it was made for" (seed: u64) {
+test "planning ahead never changes the list" (seed: u64) {
   region = drawn.for_supplies(drawn.small_region(seed), seed)
-  var shortfalls = shortfalls_of(region)
-  supplied = added_to(region, find(region, edit shortfalls, pack: 2))
-  for at, scenario in region.scenarios {
-    expect shortfalls[at].is_for(supplied)
-    expect shortfalls[at].plan_for(supplied, scenario) == plan.make(supplied, scenario)
-    expect shortfalls[at].plan_for(region, scenario) == plan.make(region, scenario)
-    expect Shortfall { ..shortfalls[at], kept: none }.plan_for(supplied, scenario)
-      == plan.make(supplied, scenario)
-  }
+  var plans = PlanCache(region, (_, _) => {}, plan_ahead_after: 0)
+  expect find(region, edit plans, pack: 2) == list_for(region, pack: 2)
 }
 
 // The rest is a slow model of the list, from the ticket's words. Only the plans are the program's.
