@@ -13,7 +13,7 @@ import ./plan_cache { PlanCache }
 import ./region { Region, Scenario }
 import ./report
 import ./rules
-import ./supplies { Pack }
+import ./supplies { Pack, Supplies }
 
 // A plan is only printed or counted once the audit has passed it, and so it keeps the rules.
 claim before report.write_plan(_, _, printed, _) { audit.check(plan: printed) returned _ }
@@ -98,12 +98,12 @@ fn print_supplies(region: Region, pack: Pack) {
   claim before report.supplies_text(area, printed) { rules.is_in_packs(area, printed, pack) }
 
   var before = report.Summary()
-  var plans = PlanCache(region, (scenario, made) => {
+  first_plans = PlanCache(region, (scenario, made) => {
     check_plan(region, scenario, made)
     before.add(region, scenario, made)
   })
 
-  list = supplies.find(region, edit plans, pack)
+  Supplies { list, plans } = supplies.find(region, first_plans, pack)
   supplied = supplies.added_to(region, list)
   var after = report.Summary(), still_unplaced = ""
   for at, scenario in region.scenarios {

@@ -5,8 +5,9 @@ import ./supplies
 
 test "a plan that's kept is only used for the shelters that it was made for" (seed: u64) {
   region = drawn.for_supplies(drawn.small_region(seed), seed)
-  var plans = PlanCache(region, (_, _) => {})
-  supplied = supplies.added_to(region, supplies.find(region, edit plans, pack: 2))
+  found = supplies.find(region, PlanCache(region, (_, _) => {}), pack: 2)
+  supplied = supplies.added_to(region, found.list)
+  var plans = found.plans
   for at, scenario in region.scenarios {
     expect plans.entries[at].is_for(supplied)
     expect plans.plan_for(supplied, at) == plan.make(supplied, scenario)

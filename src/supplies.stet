@@ -1,6 +1,8 @@
 // Works out one list of beds and pet spaces to add, which has to serve every scenario. A list has
 // an item for each shelter.
 
+part hurry
+
 import ./addition
 import ./allocate
 import ./beds { Counts }
@@ -18,203 +20,102 @@ pub fn added_to(region: Region, list: [Counts]) -> Region {
   supplied
 }
 
-// Whom a pass serves.
-type Group = with_needs | without_needs
-
-fn Group.has(self, people: Counts) -> Bool { people.has_needs() == (self is :with_needs) }
-
-fn nothing(region: Region) -> List<Counts> { region.shelters.map(_ => Counts {}) }
-
 // How many standard beds come in a pack.
 pub type Pack = Int where 1 <= it <= 1000
 
-// A list that's only just big enough makes every plan slow, and now and then one misses somebody.
-// Each miss adds a little, and then every scenario has to be planned again. So once a large
-// region's passes have taken many slow searches, they hurry. Only tests change the limits.
-pub type Pace {
-  min_households: Int = 1000,   // A smaller region never hurries.
-  min_slow_searches: Int = 50,  // This many take a few seconds. Most regions need none.
-  is_hurried: Bool = false,
-}
+// The finished list, and each scenario's plan with that added.
+pub data Supplies { list: List<Counts>, plans: PlanCache }
 
-fn Pace.should_start_hurrying(self, region: Region, plans: PlanCache) -> Bool {
-  not @is_hurried
-    and plans.slow_searches >= @min_slow_searches
-    and region.households.size >= @min_households
-}
-
-// `plans` are without supplies at first, and with the list at the end.
+// `plans` are those without supplies. Only tests pass `hurry_limits`.
 pub fn find(
   region: Region,
-  edit plans: PlanCache,
+  take plans: PlanCache,
   pack: Pack = 1,
-  first_pace: Pace = Pace {},
-) -> List<Counts> {
-  claim rules.keeps_limits(region, result), rules.is_in_packs(region, result, pack)
+  hurry_limits: HurryLimits = HurryLimits {},
+) -> Supplies {
+  claim rules.keeps_limits(region, result.list), rules.is_in_packs(region, result.list, pack)
 
-  order = List.filled_by(region.scenarios.size, at => Int(at)).sorted_by(at => {
-    -plans.shortfall(at).turned_away.sum(number => region.households[number].people.total())
-  })
-
-  var pace = first_pace
-  var list = unrounded_list(edit plans, edit pace, region, order)
-  fill_packs(edit list, edit plans, edit pace, region, order, pack)
-  list
-}
-
-// Makes passes until they add nothing, or takes a short cut once they hurry.
-fn unrounded_list(
-  edit plans: PlanCache,
-  edit pace: Pace,
-  region: Region,
-  order: [Int],
-) -> List<Counts> {
-  claim rules.keeps_limits(region, result)
-
-  var list = nothing(region)
-
-  // Where space is limited, those with needs in every scenario get it first, even in a hurry.
-  var may_cut_short = region.shelters.all(shelter => shelter.max_extra_beds is none)
-  while not (pace.is_hurried and may_cut_short) {
-    if pass(edit list, edit plans, edit pace, region, order, :with_needs) { continue }
-    if pace.is_hurried { break }
-    if not pass(edit list, edit plans, edit pace, region, order, :without_needs) { return list }
-    may_cut_short = true
-  }
-
-  // What houses the worst scenario, with some to spare, usually houses the others at the first try.
-  // Its households with needs have had a turn already.
-  for _ in 0..2 {
-    _ = pass(edit list, edit plans, edit pace, region, order.first_items(1), :without_needs)
-  }
-
-  list = with_spares(list, region)
-  serve_all(edit list, edit plans, edit pace, region, order)
-  list
-}
-
-const items_per_spare = 15  // With 20, some counties still had to start over several times.
-
-// Counts each kind down the list, and adds a spare wherever a fifteenth one is. A shelter with a
-// limit gets no spare beds, since somebody may yet need the space for another kind.
-fn with_spares(list: [Counts], region: Region) -> List<Counts> {
-  proved require rules.keeps_limits(region, list)
-  claim rules.keeps_limits(region, result), rules.gives_no_less(result, list)
-
-  var padded = copy list, so_far = Counts {}
-  for at, shelter in region.shelters {
-    spare = spares_for(so_far.plus(list[at])).minus(spares_for(so_far))
-    padded[at] = list[at].plus(
-      if shelter.max_extra_beds is none { spare } else { Counts { pets: spare.pets } }
-    )
-    so_far = so_far.plus(list[at])
-  }
-
-  padded
-}
-
-fn spares_for(items: Counts) -> Counts {
-  Counts {
-    standard: items.standard / items_per_spare,
-    accessible: items.accessible / items_per_spare,
-    powered: items.powered / items_per_spare,
-    both: items.both / items_per_spare,
-    pets: items.pets / items_per_spare,
-  }
+  var draft = Draft(region, plans, hurry_limits)
+  if draft.serve_all() is :too_slow { draft.finish_in_a_hurry() }
+  draft.fill_packs(pack)
+  Supplies { list: draft.list, plans: draft.plans }
 }
 
 // Rule 14, which compares two lists. This is only here to be proved.
 pub fn packs_never_give_less(region: Region, plans: PlanCache, pack: Pack) -> ProofOnly<Bool> {
   claim result
 
-  var first = copy plans, second = copy plans
-  in_packs = find(region, edit first, pack)
-  singly = find(region, edit second)
-  proof_only(rules.gives_no_less(in_packs, singly))
+  in_packs = find(region, plans, pack)
+  singly = find(region, plans)
+  proof_only(rules.gives_no_less(in_packs.list, singly.list))
 }
 
-// More beds don't always house more households. Spare cots may let in one that takes the place of
-// others, so anyone whom the rounded list turns away is served too (rule 11).
-fn fill_packs(
-  edit list: List<Counts>,
-  edit plans: PlanCache,
-  edit pace: Pace,
-  region: Region,
-  order: [Int],
-  pack: Pack,
-) {
-  proved require rules.keeps_limits(region, list)
-  claim rules.keeps_limits(region, list), rules.is_in_packs(region, list, pack)
-  claim rules.gives_no_less(list, old list), pack > 1 or list == old list
+// A list that's being worked out. It only ever grows.
+type Draft {
+  region: read Region,
+  order: List<Int>,  // The scenarios, by how many people they turn away without supplies.
+  list: List<Counts>,
+  plans: PlanCache,
+  hurry_limits: HurryLimits,
+  is_hurried: Bool = false,
+  has_served_needs: Bool = false,  // Whether a pass for those with needs has ever added nothing.
+}
+  claim rules.keeps_limits(@region, @list)
 
-  // This ends because there's only more to round if the passes have added something.
-  while round_up(edit list, region, pack) {
-    serve_all(edit list, edit plans, edit pace, region, order)
-  }
+fn Draft.new(region: Region, take plans: PlanCache, hurry_limits: HurryLimits) -> Draft {
+  order = List.filled_by(region.scenarios.size, at => Int(at)).sorted_by(at => {
+    -plans.shortfall(at).turned_away.sum(number => region.households[number].people.total())
+  })
+
+  Draft { region, order, list: region.shelters.map(_ => Counts {}), plans, hurry_limits }
 }
 
-// Returns whether anything was added.
-fn round_up(edit list: List<Counts>, region: Region, pack: Pack) -> Bool {
-  before = copy list
-  for at, shelter in region.shelters { list[at] = rounded(list[at], shelter, pack) }
-  list != before
-}
+// Whom a pass serves.
+type Group = with_needs | without_needs
 
-// Fills the last pack of standard beds, as far as the shelter's limit allows.
-fn rounded(extra: Counts, shelter: Shelter, pack: Pack) -> Counts {
-  claim result == Counts { ..extra, standard: result.standard }
-  claim result.standard < extra.standard + pack  // No pack is bought that isn't needed.
+fn Group.has(self, people: Counts) -> Bool { people.has_needs() == (self is :with_needs) }
 
-  whole_packs = extra.standard.round_up(pack)
-  limit = shelter.max_extra_beds else return Counts { ..extra, standard: whole_packs }
-  Counts { ..extra, standard: min(whole_packs, limit - extra.special()) }
-}
+// How a pass ended.
+type Ending =
+  | added
+  | added_nothing
+  | too_slow  // It added something, and stopped there because it's time to hurry.
 
-// Makes passes until they add nothing.
-fn serve_all(
-  edit list: List<Counts>,
-  edit plans: PlanCache,
-  edit pace: Pace,
-  region: Region,
-  order: [Int],
-) {
-  proved require rules.keeps_limits(region, list)
-  claim rules.keeps_limits(region, list), rules.gives_no_less(list, old list)
+// Makes passes until they add nothing, or until it's time to hurry.
+fn Draft.serve_all(edit self) -> Ending {
+  claim rules.gives_no_less(@list, old @list)
 
   // This ends because a shelter only gets more of something while it's short of something, and it
   // can't be short of what it has enough of for the whole region.
   loop {
-    if pass(edit list, edit plans, edit pace, region, order, :with_needs) { continue }
-    if not pass(edit list, edit plans, edit pace, region, order, :without_needs) { return }
+    var ending = @pass(@order, :with_needs)
+    if ending is :added_nothing {
+      @has_served_needs = true
+      ending = @pass(@order, :without_needs)
+    }
+
+    if ending is not :added { return ending }
   }
 }
 
-// Returns whether anything was added.
-fn pass(
-  edit list: List<Counts>,
-  edit plans: PlanCache,
-  edit pace: Pace,
-  region: Region,
-  order: [Int],
-  group: Group,
-) -> Bool {
-  proved require rules.keeps_limits(region, list)
-  claim rules.keeps_limits(region, list), rules.gives_no_less(list, old list)
+// Plans each of these scenarios with the list so far, and serves those of the group that it turns
+// away.
+fn Draft.pass(edit self, scenarios: [Int], group: Group) -> Ending {
+  claim rules.gives_no_less(@list, old @list)
 
-  before = copy list
-  for turn, at in order {
-    plans.update(added_to(region, list), order[turn..])
-    had = copy list
-    serve(edit list, region, region.scenarios[at], plans.shortfall(at), group)
+  var ending = Ending.added_nothing
+  for turn, at in scenarios {
+    @plans.update(added_to(@region, @list), scenarios[turn..])
+    before = copy @list
+    serve(edit @list, @region, @region.scenarios[at], @plans.shortfall(at), group)
+    if @list == before { continue }
 
-    // This waits for an addition, since every plan is then out of date anyway.
-    if list != had and pace.should_start_hurrying(region, plans) {
-      pace.is_hurried = true
-      break
-    }
+    // A hurry waits for an addition, since every plan is then out of date anyway.
+    if @should_start_hurrying() { return :too_slow }
+    ending = :added
   }
 
-  list != before
+  ending
 }
 
 // `shortfall` is the scenario's, with the list so far.
@@ -264,3 +165,32 @@ type Offer { shelter: Int, extra: Counts, meters: Int }
 
 // Lower comes first: the smallest, then the nearest, then by the file.
 fn Offer.rank(self) -> (addition.Bulk, Int, Int) { (addition.bulk(@extra), @meters, @shelter) }
+
+// More beds don't always house more households. Spare cots may let in one that takes the place of
+// others, so anyone whom the rounded list turns away is served too (rule 11).
+fn Draft.fill_packs(edit self, pack: Pack) {
+  claim rules.is_in_packs(@region, @list, pack)
+  claim rules.gives_no_less(@list, old @list), pack > 1 or @list == old @list
+
+  // This ends because there's only more to round if the passes have added something.
+  while round_up(edit @list, @region, pack) {
+    if @serve_all() is :too_slow { @start_over_in_a_hurry() }
+  }
+}
+
+// Returns whether anything was added.
+fn round_up(edit list: List<Counts>, region: Region, pack: Pack) -> Bool {
+  before = copy list
+  for at, shelter in region.shelters { list[at] = rounded(list[at], shelter, pack) }
+  list != before
+}
+
+// Fills the last pack of standard beds, as far as the shelter's limit allows.
+fn rounded(extra: Counts, shelter: Shelter, pack: Pack) -> Counts {
+  claim result == Counts { ..extra, standard: result.standard }
+  claim result.standard < extra.standard + pack  // No pack is bought that isn't needed.
+
+  whole_packs = extra.standard.round_up(pack)
+  limit = shelter.max_extra_beds else return Counts { ..extra, standard: whole_packs }
+  Counts { ..extra, standard: min(whole_packs, limit - extra.special()) }
+}

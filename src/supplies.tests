@@ -7,13 +7,13 @@ import ./plan { Plan }
 import ./region { Road }
 
 // Plans are made ahead from when the passes may hurry, so that the tests of one cover the other.
-fn list_for(region: Region, pack: Pack = 1, pace: Pace = Pace {}) -> List<Counts> {
-  var plans = PlanCache(region, (_, _) => {}, plan_ahead_after: pace.min_slow_searches)
-  find(region, edit plans, pack, pace)
+fn list_for(region: Region, pack: Pack = 1, hurry: HurryLimits = HurryLimits {}) -> List<Counts> {
+  plans = PlanCache(region, (_, _) => {}, plan_ahead_after: hurry.min_slow_searches)
+  find(region, plans, pack, hurry).list
 }
 
 // Hurries from the first addition, however small the region is.
-const in_a_hurry = Pace { min_households: 0, min_slow_searches: 0 }
+const in_a_hurry = HurryLimits { min_households: 0, min_slow_searches: 0 }
 
 // Everyone is in one place. There's a word for each shelter and each household, and a dash is a
 // shelter with nothing.
@@ -83,8 +83,8 @@ test "spare cots can change who is placed even where there are no limits" {
   check_supplies(region, pack: 3)
 }
 
-fn check_supplies(region: Region, pack: Pack = 1, pace: Pace = Pace {}) {
-  list = list_for(region, pack, pace)
+fn check_supplies(region: Region, pack: Pack = 1, hurry: HurryLimits = HurryLimits {}) {
+  list = list_for(region, pack, hurry)
   supplied = added_to(region, list)
   for scenario in region.scenarios {
     made = plan.make(supplied, scenario)
@@ -112,8 +112,8 @@ test "in a hurry, there's a spare for every 15 of a kind, but no spare bed under
   households = "sad ".repeat(29) + "spb ".repeat(14)
   needed = Counts { standard: 43, accessible: 29, powered: 14, both: 14, pets: 29 }
   expect list_for(village("-", households)) == [needed]
-  expect list_for(village("-", households), pace: in_a_hurry) == [needed.plus(counts("ssad"))]
-  expect list_for(village("-", households, limit: 999), pace: in_a_hurry)
+  expect list_for(village("-", households), hurry: in_a_hurry) == [needed.plus(counts("ssad"))]
+  expect list_for(village("-", households, limit: 999), hurry: in_a_hurry)
     == [needed.plus(counts("d"))]
 }
 
@@ -124,10 +124,13 @@ test "spares are counted across the shelters" {
 
 test "only a large region hurries, and only after many slow searches" {
   expect list_for(village("-", "s ".repeat(1000)))[0].standard == 1000
-  expect list_for(village("-", "s ".repeat(999)), pace: Pace { min_slow_searches: 0 })[0].standard
-    == 999
-  expect list_for(village("-", "s ".repeat(1000)), pace: Pace { min_slow_searches: 0 })[0].standard
-    == 1066
+  expect list_for(village("-", "s ".repeat(999)), hurry: HurryLimits {
+    min_slow_searches: 0,
+  })[0].standard == 999
+
+  expect list_for(village("-", "s ".repeat(1000)), hurry: HurryLimits {
+    min_slow_searches: 0,
+  })[0].standard == 1066
 }
 
 test "in a hurry, limited space still goes to those with needs first" {
@@ -149,7 +152,17 @@ test "in a hurry, limited space still goes to those with needs first" {
   ]
 
   region.scenarios = [0, 1].map(road => Scenario { name: "{road}", closed_roads: Set.of([road]) })
-  expect list_for(region, pace: in_a_hurry) == list_of("ap - -")
+  expect list_for(region, hurry: in_a_hurry) == list_of("ap - -")
+}
+
+test "a hurry that starts after the rounding still serves everyone, but adds no spares" {
+  // The spare cot lets in the three, who take the beds of two who live alone.
+  region = village("s b", "s s sss s{"d".repeat(30)}", limit: 2)
+  var draft = Draft(region, PlanCache(region, (_, _) => {}), HurryLimits {})
+  _ = draft.serve_all()
+  draft.hurry_limits = in_a_hurry
+  draft.fill_packs(2)
+  expect draft.is_hurried and draft.list == list_for(region, pack: 2)
 }
 
 test "a hurried list passes the audit, and packs give no shelter less" (seed: u64) {
@@ -167,8 +180,8 @@ test "a hurried list passes the audit, and packs give no shelter less" (seed: u6
 
 test "planning ahead never changes the list" (seed: u64) {
   region = drawn.for_supplies(drawn.small_region(seed), seed)
-  var plans = PlanCache(region, (_, _) => {}, plan_ahead_after: 0)
-  expect find(region, edit plans, pack: 2) == list_for(region, pack: 2)
+  plans = PlanCache(region, (_, _) => {}, plan_ahead_after: 0)
+  expect find(region, plans, pack: 2).list == list_for(region, pack: 2)
 }
 
 // The rest is a slow model of the list, from the ticket's words. Only the plans are the program's.
