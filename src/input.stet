@@ -1,8 +1,12 @@
 // Turns the text of the planner's four files into a Region.
 
+import printf
+import unicode
 import ./beds { Counts }
+import ./cells { Mistake, Row }
+import ./names { Name, heading_key }
 import ./region { Household, Region, Road, Scenario, Shelter }
-import ./sheet { Mistake, Name, Row }
+import ./sheet { Sheet }
 
 pub type File = roads | shelters | households | scenarios
 pub data BadInput { file: File, mistake: Mistake }
@@ -52,7 +56,7 @@ fn Names.read_new(edit self, row: Row, column: Str) -> Text {
 }
 
 fn read_roads(text: Str, edit places: Names, edit names: Names) -> List<Road> {
-  sheet.rows(text, ["road", "from", "to", "km"]).map(row => Road {
+  Sheet(text, ["road", "from", "to", "km"]).rows().map(row => Road {
     name: names.read_new(row, "road"),
     from: places.find_or_add(row.name("from")),
     to: places.find_or_add(row.name("to")),
@@ -68,7 +72,7 @@ fn read_place(row: Row, places: Names) -> Int {
 
 fn rows_with_counts(text: Str, name_column: Str, optional: [Str] = []) -> List<Row> {
   columns = [name_column, "place", "standard", "accessible", "powered", "both", "pets"]
-  sheet.rows(text, columns, optional)
+  Sheet(text, columns, optional).rows()
 }
 
 fn read_counts(row: Row) -> Counts {
@@ -106,13 +110,13 @@ fn read_households(text: Str, places: Names) -> List<Household> {
 
 // Each row closes one road. A row with no road declares a scenario and closes nothing.
 fn read_scenarios(text: Str, road_names: Names) -> List<Scenario> {
-  var names = Names {}, scenarios = List<Scenario>()
-  for row in sheet.rows(text, ["scenario", "closed_road"], one_per_row: "closed_road") {
-    // It may be another road, and ignoring that would send households along it.
-    if row.stray is some(cell) {
-      fail row.mistake("\"{cell}\" has no heading; give each closed road a row of its own")
-    }
+  var sheet = Sheet(text, ["scenario", "closed_road"])
+  refuse_more_road_headings(sheet)
+  unheaded = include_unheaded_columns(edit sheet)
 
+  var names = Names {}, scenarios = List<Scenario>()
+  for row in sheet.rows() {
+    refuse_unheaded_cells(row, unheaded)
     name = row.name("scenario")
     number = names.find_or_add(name)
     if number == scenarios.size {
@@ -129,4 +133,38 @@ fn read_scenarios(text: Str, road_names: Names) -> List<Scenario> {
   }
 
   scenarios
+}
+
+// No closed road may go unread, or households would be sent along it. So the rest of this file
+// refuses whatever else in the scenarios file could be one: a heading such as "closed_road_2", or
+// a cell with no heading.
+
+fn refuse_more_road_headings(sheet: Sheet) {
+  wanted = heading_key("closed_road")
+  for heading in sheet.headings {
+    key = heading_key(heading)
+    if key != wanted and key.starts_with(wanted) {
+      typed = printf.replace_control_chars(unicode.trim(heading))
+      message = "\"{typed}\" wouldn't be read; each closed road needs its own row"
+      fail Mistake { line: sheet.header_line, message }
+    }
+  }
+}
+
+// The first column doesn't count, since some programs number the rows there.
+fn include_unheaded_columns(edit sheet: Sheet) -> List<Text> {
+  var columns = List<Text>()
+  for at in 1..sheet.headings.size {
+    if Name.of(sheet.headings[at]) is none { columns.push(sheet.include(at)) }
+  }
+
+  columns
+}
+
+fn refuse_unheaded_cells(row: Row, unheaded: [Text]) {
+  for column in unheaded {
+    if row.optional_name(column) is some(cell) {
+      fail row.mistake("\"{cell.text}\" has no heading; give each closed road a row of its own")
+    }
+  }
 }

@@ -1,6 +1,6 @@
 import random
 
-fn only_row(cell: Str) -> Row { rows("x,other\n{cell},1", ["x"])[0] }
+fn rows(text: Str, columns: [Str]) -> List<Row> { Sheet(text, columns).rows() }
 
 test "a spreadsheet's export is read" {
   found = rows("\u{feff}Note, Name \r\nhi,\" Ash, J \"\r\n,\r\n\r\nho,Bo\r\n", ["name"])
@@ -22,22 +22,6 @@ test "a broken file is refused at its line" {
 
 test "a blank line is skipped, whatever its width" {
   expect rows("a,b\n  \n,,\n1,2", ["a"]).map(row => row.line) == [4]
-}
-
-test "a name can't be empty, or control the terminal" {
-  expect only_row(" ").name("x") fails Mistake { line: 2, message: "\"x\" is empty" }
-  expect only_row("a\u{1b}[2J").name("x").text == "a\u{fffd}[2J"
-}
-
-test "a count is a whole number that isn't negative" {
-  expect only_row("0").count("x") == 0 and only_row("4294967295").count("x") == 4294967295
-  expect only_row(each("", "-1", "1.5", "two", "4294967296")).count("x") fails Mistake { .. }
-}
-
-test "a length is rounded to meters" {
-  expect only_row("1.23456").meters("x") == 1235 and only_row("0").meters("x") == 0
-  expect only_row("4000000").meters("x") == 4_000_000_000
-  expect only_row(each("", "-0.1", "nan", "inf", "4000001")).meters("x") fails Mistake { .. }
 }
 
 test "columns that are ignored may share a heading" {
@@ -91,21 +75,4 @@ test "a row over several lines is read if it has too few commas to hide another"
 
 test "a row on one line may have any number of commas" {
   expect rows("a,b\n1,\"mud, rocks, trees\"", ["b"])[0].text("b") == "mud, rocks, trees"
-}
-
-test "any name matches its capitals and small letters, by Turkish rules or the usual ones" (
-  typed: Text,
-) {
-  name = "{typed}{each("", "i", "I", "ı", "İ", "İ\u{323}", "ı\u{301}")}"
-  turkish_upper = unicode.upper(name.replace("i", "İ"))
-  turkish_lower = unicode.lower(name.replace("İ", "i").replace("I", "ı"))
-  for other in [
-    unicode.upper(name),
-    unicode.lower(name),
-    unicode.nfd(name),
-    turkish_upper,
-    turkish_lower,
-  ] {
-    expect key_of(other) == key_of(name)
-  }
 }
