@@ -1,5 +1,5 @@
 import random
-import ./fixtures { counts, packed, picture, problem, village }
+import ./fixtures { counts, packed, picture, problem, problem_for }
 import ./model
 
 fn outcome(shelters: Str, households: Str) -> Text {
@@ -177,7 +177,7 @@ fn small_world(seed: u64) -> World {
   World { shelters, households: List.filled_by(2 + rng.below(6), _ => model.draw(edit rng, 3, 1)) }
 }
 
-fn World.solve(self) -> Allocation { solve(village(@shelters, @households)) }
+fn World.solve(self) -> Allocation { solve(problem_for(@shelters, @households)) }
 
 fn World.chosen(self, is_chosen: fn(Int) -> Bool) -> List<Counts> {
   List
@@ -211,7 +211,7 @@ test "when searches give up early, everyone who'd still fit is in doubt" (seed: 
   for _ in 0..50 {
     world = small_world(rng.next())
     Allocation { shelter_of, doubts, .. } =
-      solve(village(world.shelters, world.households), patience: 0)
+      solve(problem_for(world.shelters, world.households), patience: 0)
     placed = world.chosen(party => shelter_of[party] is not none)
     for party, people in world.households {
       if shelter_of[party] is not none { continue }
@@ -272,7 +272,7 @@ test "that's so when homes are apart and households swap, even if searches give 
   world = exactly_full_world(seed)
   var rng = random.new(seed)
   meters = world.households.map(_ => world.shelters.map(_ => rng.below(9)))
-  var district = Problem { ..village(world.shelters, world.households), meters }
+  var district = Problem { ..problem_for(world.shelters, world.households), meters }
   for home, edit party in district.parties { party.home = home }
 
   Allocation { shelter_of, doubts, .. } = solve(district, patience: 0)

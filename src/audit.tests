@@ -1,4 +1,4 @@
-import ./fixtures { counts, valley }
+import ./fixtures { counts, valley, village }
 import ./lacks
 import ./occupancy
 import ./region { Shelter }
@@ -80,21 +80,14 @@ test "a note about a household that wasn't turned away, or about one twice, is c
 
 // Checks a plan in which everyone is at one place, and goes to the shelter that a picture shows.
 fn check_picture(shelters: Str, households: Str, where_to: Str, blames_loans: Bool = false) {
-  region = Region {
-    places: ["Green"],
-    roads: [],
-    shelters: shelters.words().map(name => Shelter { name, place: 0, capacity: counts(name) }),
-    households: households.words().map(name => Household { name, place: 0, people: counts(name) }),
-    scenarios: [Scenario { name: "calm", closed_roads: Set() }],
-  }
-
+  region = village(shelters, households)
   var made = Plan { outcomes: region.households.map(_ => plan.Outcome.cut_off), left: [] }
   everyone = List.filled_by(where_to.size, number => number)
   var lent = List<Counts>()
   for shelter, Shelter { capacity, .. } in region.shelters {
     guests = everyone.filter(number => where_to[number..].starts_with("{shelter}"))
     filled = occupancy.share_out(guests.map(guest => region.households[guest].people), capacity)
-    route = Route { places: [0], roads: [], meters: 0 }
+    route = Route { places: [region.shelters[shelter].place], roads: [], meters: 0 }
     for at, guest in guests {
       made.outcomes[guest] = :placed(Stay { shelter, bedding: filled.beddings[at], route })
     }
@@ -140,18 +133,9 @@ test "a reason that blames a lent bed is caught" {
 
 // Checks a plan for one shelter, which has had `added` added, and a word for each household.
 fn check_hall(capacity: Str, added: Str, limit: u32?, households: Str) {
-  var region = valley()
-  region.shelters = [
-    Shelter { name: "Hall", place: 2, capacity: counts(capacity + added), max_extra_beds: limit },
-  ]
-  region.households =
-    households.words().map(name => Household { name, place: 2, people: counts(name) })
-  check_supplies(
-    region,
-    [counts(added)],
-    region.scenarios[0],
-    plan.make(region, region.scenarios[0]),
-  )
+  region = village(capacity + added, households, limit)
+  scenario = region.scenarios[0]
+  check_supplies(region, [counts(added)], scenario, plan.make(region, scenario))
 }
 
 test "a household that supplies could house is caught" {

@@ -114,7 +114,7 @@ pub fn for_supplies(take region: Region, seed: u64) -> Region {
 pub fn small_packing(edit rng: random.Rng, terms: Terms) -> Packing {
   shelters = List.filled_by(rng.between(2, 4), _ => model.draw(edit rng, 7, 3))
   households = List.filled_by(rng.between(3, 9), _ => model.draw(edit rng, 3, 1))
-  var problem = fixtures.village(shelters, households)
+  var problem = fixtures.problem_for(shelters, households)
   problem.meters = List.filled_by(3, _ => shelters.map(_ => rng.below(5)))
   for edit party in problem.parties { party.home = rng.below(3) }
 

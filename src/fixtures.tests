@@ -1,4 +1,4 @@
-// Small problems for the tests of several modules.
+// Small districts and regions for the tests of several modules.
 
 import ./beds { Counts }
 import ./packing { Packing, Party, Problem }
@@ -17,7 +17,7 @@ pub fn counts(letters: Str) -> Counts {
 }
 
 // Everyone lives in one place, and the shelters are in order of their distance from it.
-pub fn village(shelters: [Counts], households: [Counts]) -> Problem {
+pub fn problem_for(shelters: [Counts], households: [Counts]) -> Problem {
   numbers = List.filled_by(shelters.size, shelter => shelter)
   Problem {
     parties: households.map(people => Party { people, home: 0 }),
@@ -29,12 +29,30 @@ pub fn village(shelters: [Counts], households: [Counts]) -> Problem {
 
 // The same, given a word for each shelter and each household.
 pub fn problem(shelters: Str, households: Str) -> Problem {
-  village(shelters.words().map(word => counts(word)), households.words().map(word => counts(word)))
+  problem_for(
+    shelters.words().map(word => counts(word)),
+    households.words().map(word => counts(word)),
+  )
 }
 
 // A digit for each household's shelter, or a dash if it has none.
 pub fn picture(shelter_of: [Int?]) -> Text {
   shelter_of.map(shelter => if shelter is some(number) { "{number}" } else { "-" }).join("")
+}
+
+// Puts each household in the shelter that a picture shows.
+pub fn as_pictured(take district: Problem, where_to: Str) -> Packing {
+  var packing = Packing(district)
+  for party, mark in where_to.bytes {
+    if mark.to_digit(10) is some(shelter) { packing.place(party, Int(shelter)) }
+  }
+
+  packing
+}
+
+// The same, given a word for each shelter and each household.
+pub fn packed(shelters: Str, households: Str, where_to: Str) -> Packing {
+  as_pictured(problem(shelters, households), where_to)
 }
 
 // A road runs from the dock through the mill to the hill, and the flood closes its first stretch.
@@ -62,12 +80,14 @@ pub fn valley() -> Region {
   }
 }
 
-// Puts each household in the shelter that a picture shows.
-pub fn packed(shelters: Str, households: Str, where_to: Str) -> Packing {
-  var packing = Packing(problem(shelters, households))
-  for party, mark in where_to.bytes {
-    if mark.to_digit(10) is some(shelter) { packing.place(party, Int(shelter)) }
+// The valley, with everyone on the hill. There's a word for each shelter and each household, and a
+// dash is a shelter with nothing.
+pub fn village(shelters: Str, households: Str, limit: u32? = none) -> Region {
+  Region {
+    ..valley(),
+    shelters: shelters.words().map(name => {
+      Shelter { name, place: 2, capacity: counts(name), max_extra_beds: limit }
+    }),
+    households: households.words().map(name => Household { name, place: 2, people: counts(name) }),
   }
-
-  packing
 }

@@ -2,7 +2,7 @@ import random
 import ./audit
 import ./beds { Resource }
 import ./drawn
-import ./fixtures { counts, valley }
+import ./fixtures { counts, valley, village }
 import ./model
 import ./region { Household, Shelter }
 
@@ -147,9 +147,7 @@ test "nobody passes a nearer shelter with room, except to free a wanted bed" (se
 
 test "a lent bed isn't named as a lack" {
   (offered, needs) = each(("ap", "ad"), ("pb", "ppd"), ("bb", "bbd"))
-  var region = valley()
-  region.shelters = [Shelter { name: "Hall", place: 2, capacity: counts(offered) }]
-  region.households = ["s", needs].map(name => Household { name, place: 2, people: counts(name) })
+  region = village(offered, "s {needs}")
   :turned_away(refusals) = make(region, region.scenarios[0]).outcomes[1] else panic("it has a dog")
   expect refusals[0].lacks.map(lack => lack.resource).filter(named => named != :any_bed)
     == [:pet_space]

@@ -1,6 +1,5 @@
 import ./drawn
-import ./fixtures { counts, valley }
-import ./region { Shelter }
+import ./fixtures { counts, village }
 import ./supplies
 
 test "a plan that's kept is only used for the shelters that it was made for" (seed: u64) {
@@ -21,9 +20,7 @@ test "a plan's slow searches count once, and only when a pass asks for it" {
   set_time_limit(120s)
 
   // Each shelter has an odd bed that no pair can use, so a plan takes three slow searches.
-  var region = valley()
-  region.shelters = List.filled(20, Shelter { name: "Hall", place: 2, capacity: counts("aaaaa") })
-  region.households = List.filled(41, Household { name: "Pair", place: 2, people: counts("aa") })
+  region = village("aaaaa ".repeat(20), "aa ".repeat(41))
   var plans = PlanCache(region, (_, _) => {}, plan_ahead_after: 0)
   plans.update(region, [0, 1])
   expect plans.slow_searches == 0

@@ -4,7 +4,7 @@
 import random
 import ./allocate
 import ./beds { Counts }
-import ./fixtures { counts, village }
+import ./fixtures { counts, problem_for }
 import ./model
 
 type Round = first | second | third
@@ -68,7 +68,7 @@ test "places go by README.md's three rounds and their ties" (seed: u64) {
   for _ in 0..20 {
     shelters = List.filled_by(rng.between(1, 3), _ => model.draw(edit rng, 7, 3))
     households = List.filled_by(rng.between(2, 8), _ => model.draw(edit rng, 3, 1))
-    allocation = allocate.solve(village(shelters, households))
+    allocation = allocate.solve(problem_for(shelters, households))
     actual = allocation.shelter_of.map(shelter => shelter is not none)
     ranked = admissions(shelters, households)
     if has_reclaimed(shelters, households, ranked, actual) { continue }
@@ -101,7 +101,7 @@ test "while nobody has to be moved, each gets the nearest room at its turn" (see
   var sizes = List<Int>()
   while sizes.sum() < free.sum() - 3 * free.size { sizes.push(rng.between(1, 4)) }
   households = sizes.map(size => bed.times(size))
-  var problem = village(shelters, households)
+  var problem = problem_for(shelters, households)
   problem.meters = households.map(_ => shelters.map(_ => rng.below(9)))
   for number in 0..households.size { problem.parties[number].home = number }
 

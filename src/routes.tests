@@ -2,7 +2,7 @@ import ./beds { Counts }
 import ./region { Household, Road, Shelter }
 
 // The hall is on the hill. The dock has a short way there through the mill, and a long direct one.
-fn valley() -> Region {
+fn triangle() -> Region {
   Region {
     places: ["Dock", "Mill", "Hill"],
     roads: [
@@ -20,7 +20,7 @@ fn valley() -> Region {
 }
 
 fn closing(roads: [Int]) -> RoadMap {
-  RoadMap(valley(), Scenario { name: "test", closed_roads: Set.of(roads) })
+  RoadMap(triangle(), Scenario { name: "test", closed_roads: Set.of(roads) })
 }
 
 test "the route is the shortest, and may run against a road's listed direction" {

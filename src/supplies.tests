@@ -1,7 +1,7 @@
 import random
 import ./audit
 import ./drawn
-import ./fixtures { counts, valley }
+import ./fixtures { counts, village }
 import ./model
 import ./plan { Plan }
 import ./region { Road }
@@ -14,18 +14,6 @@ fn list_for(region: Region, pack: Pack = 1, hurry: HurryLimits = HurryLimits {})
 
 // Hurries from the first addition, however small the region is.
 const in_a_hurry = HurryLimits { min_households: 0, min_slow_searches: 0 }
-
-// Everyone is in one place. There's a word for each shelter and each household, and a dash is a
-// shelter with nothing.
-fn village(shelters: Str, households: Str, limit: u32? = none) -> Region {
-  Region {
-    ..valley(),
-    shelters: shelters.words().map(name => {
-      Shelter { name, place: 2, capacity: counts(name), max_extra_beds: limit }
-    }),
-    households: households.words().map(name => Household { name, place: 2, people: counts(name) }),
-  }
-}
 
 fn list_of(words: Str) -> List<Counts> { words.words().map(word => counts(word)) }
 

@@ -1,5 +1,5 @@
 import random
-import ./fixtures { counts, picture, problem, village }
+import ./fixtures { as_pictured, counts, picture, problem, problem_for }
 
 // Each household has a home of its own, with a row of `meters`, and starts where `before` shows.
 fn swapped(households: Str, meters: [List<Int>], before: Str, terms: Terms = :any_bed) -> Text {
@@ -7,11 +7,7 @@ fn swapped(households: Str, meters: [List<Int>], before: Str, terms: Terms = :an
   district.meters = meters
   for home, edit party in district.parties { party.home = home }
 
-  var packing = Packing(district)
-  for party, mark in before.bytes {
-    if mark.to_digit(10) is some(shelter) { packing.place(party, Int(shelter)) }
-  }
-
+  var packing = as_pictured(district, before)
   has_swapped = improve(edit packing, terms)
   expect has_swapped == (picture(packing.shelter_of) != before)
   picture(packing.shelter_of)
@@ -43,7 +39,7 @@ test "one call leaves no swap worth making, and changes nothing else" (seed: u64
   kinds = ["s", "ss", "sa", "sd"].map(word => counts(word))
   shelters = List.filled(rng.between(1, 12), counts("ssssssssaadd"))
   households = List.filled_by(rng.between(0, 80), _ => kinds[rng.below(kinds.size)])
-  var district = village(shelters, households)
+  var district = problem_for(shelters, households)
   district.meters = List.filled_by(20, _ => shelters.map(_ => rng.below(30)))
   for edit party in district.parties { party.home = rng.below(20) }
 
