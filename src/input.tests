@@ -1,32 +1,24 @@
 import random
 import unicode
+import ./csv_files { Files, from_lines, limit_heading }
 
-// Reads files that have these rows below their headers.
-fn read_rows(
-  roads: Str = "Quay,Dock,Hill,1.5",
-  shelters: Str = "",
-  households: Str = "",
-  scenarios: Str = "calm,",
-) -> Region {
-  read(
-    "road,from,to,km\n{roads}",
-    "shelter,place,standard,accessible,powered,both,pets\n{shelters}",
-    "household,place,standard,accessible,powered,both,pets\n{households}",
-    "scenario,closed_road\n{scenarios}",
-  )
+fn read_files(files: Files, with_limits: Bool = true) -> Region {
+  read(files.roads, files.shelters, files.households, files.scenarios, with_limits)
 }
 
-fn complaint(attempt: fn() -> Region fails BadInput) -> Text {
-  _ = attempt() catch e { return "{e.file.name} {e.mistake.line}: {e.mistake.message}" }
+fn complaint(files: Files) -> Text {
+  _ = read_files(files) catch e { return "{e.file.name} {e.mistake.line}: {e.mistake.message}" }
   "accepted"
 }
 
 test "the files are linked by name, whatever its case" {
-  expect read_rows(
-    roads: "Quay,Dock,Hill,1.5\nLane,HILL,Farm,2",
-    shelters: "Hall,hill,1,2,3,4,5",
-    households: "Ash,Farm,5,4,3,2,1",
-    scenarios: "flood,lane\ncalm,\nFlood,Quay\nflood,Quay",
+  expect read_files(
+    from_lines(
+      roads: "Quay,Dock,Hill,1.5\nLane,HILL,Farm,2",
+      shelters: "Hall,hill,1,2,3,4,5",
+      households: "Ash,Farm,5,4,3,2,1",
+      scenarios: "flood,lane\ncalm,\nFlood,Quay\nflood,Quay",
+    )
   )
     == Region {
       places: ["Dock", "Hill", "Farm"],
@@ -56,38 +48,37 @@ test "the files are linked by name, whatever its case" {
 }
 
 test "a name that's repeated is refused" {
-  expect complaint(() => read_rows(roads: "A,x,y,1\na,y,z,1"))
-    == `roads 3: road "a" is listed twice`
+  expect complaint(from_lines(roads: "A,x,y,1\na,y,z,1")) == `roads 3: road "a" is listed twice`
   twice = "A,Hill,1,0,0,0,0\nA,Dock,1,0,0,0,0"
-  expect complaint(() => read_rows(shelters: twice)) == `shelters 3: shelter "A" is listed twice`
-  expect complaint(() => read_rows(households: twice))
-    == `households 3: household "A" is listed twice`
+  expect complaint(from_lines(shelters: twice)) == `shelters 3: shelter "A" is listed twice`
+  expect complaint(from_lines(households: twice)) == `households 3: household "A" is listed twice`
 }
 
 test "a name that's unknown is refused" {
   lost = "A,Hil,1,0,0,0,0"
-  expect complaint(() => read_rows(shelters: lost)) == `shelters 2: no road starts or ends at "Hil"`
-  expect complaint(() => read_rows(households: lost))
-    == `households 2: no road starts or ends at "Hil"`
-  expect complaint(() => read_rows(scenarios: "flood,Key")) == `scenarios 2: there's no road "Key"`
+  expect complaint(from_lines(shelters: lost)) == `shelters 2: no road starts or ends at "Hil"`
+  expect complaint(from_lines(households: lost)) == `households 2: no road starts or ends at "Hil"`
+  expect complaint(from_lines(scenarios: "flood,Key")) == `scenarios 2: there's no road "Key"`
 }
 
 test "a household needs a person, and a run needs a scenario" {
-  expect complaint(() => read_rows(households: "A,Hill,0,0,0,0,2"))
+  expect complaint(from_lines(households: "A,Hill,0,0,0,0,2"))
     == `households 2: household "A" has no people`
-  expect complaint(() => read_rows(scenarios: "")) == "scenarios 1: no scenario follows the header"
+  expect complaint(from_lines(scenarios: "")) == "scenarios 1: no scenario follows the header"
 }
 
 test "any text is read or refused, without a panic" (rows: Text) {
-  _ = complaint(() => read_rows(roads: rows))
-  _ = complaint(() => read_rows(households: "A,Hill,{rows}"))
-  _ = complaint(() => read_rows(scenarios: rows))
+  _ = complaint(from_lines(roads: rows))
+  _ = complaint(from_lines(households: "A,Hill,{rows}"))
+  _ = complaint(from_lines(scenarios: rows))
 }
 
 test "a space that only looks the same doesn't split a scenario or a place" {
-  region = read_rows(
-    roads: "Quay,Dock,Old Town,1\nLane,Old\u{a0}Town,Hill,2",
-    scenarios: "river flood,Quay\nriver\u{a0}flood,Lane",
+  region = read_files(
+    from_lines(
+      roads: "Quay,Dock,Old Town,1\nLane,Old\u{a0}Town,Hill,2",
+      scenarios: "river flood,Quay\nriver\u{a0}flood,Lane",
+    )
   )
 
   expect region.scenarios == [Scenario { name: "river flood", closed_roads: Set.of([0, 1]) }]
@@ -156,21 +147,21 @@ test "names that read alike are one name, in every file, and no others are" (see
   for name in names {
     both = List.filled_by(2, _ => retyped(edit rng, name))
     twice = both.map(typed => "{typed},Hill,1,0,0,0,0").join("\n")
-    expect complaint(() => read_rows(households: twice)).ends_with("is listed twice")
-    expect complaint(() => read_rows(shelters: twice)).ends_with("is listed twice")
-    expect complaint(() => read_rows(roads: both.map(typed => "{typed},x,y,1").join("\n")))
+    expect complaint(from_lines(households: twice)).ends_with("is listed twice")
+    expect complaint(from_lines(shelters: twice)).ends_with("is listed twice")
+    expect complaint(from_lines(roads: both.map(typed => "{typed},x,y,1").join("\n")))
       .ends_with("is listed twice")
   }
 }
 
-fn read_closures(scenarios: Str) -> Region {
-  no_rows = "shelter,household,place,standard,accessible,powered,both,pets"
-  read("road,from,to,km\nA,x,y,1\nB,x,y,1\nC,x,y,1", no_rows, no_rows, scenarios)
+// Three roads, and this whole scenarios file.
+fn with_closures(scenarios: Str) -> Files {
+  Files { ..from_lines(roads: "A,x,y,1\nB,x,y,1\nC,x,y,1"), scenarios }
 }
 
 test "a second road in the next cell isn't left open" {
   // A spreadsheet pads the header to the width of the longest row.
-  expect complaint(() => read_closures("scenario,closed_road,\ncalm,,\nflood,A,B"))
+  expect complaint(with_closures("scenario,closed_road,\ncalm,,\nflood,A,B"))
     == `scenarios 3: "B" has no heading; give each closed road a row of its own`
 }
 
@@ -194,34 +185,28 @@ test "wherever a scenario's row lists roads, they're closed or the row is refuse
 
   text = "{corner}{headings.join(",")}\n{row_number}{cells.join(",")}"
   if has_stray {
-    expect complaint(() => read_closures(text)).starts_with("scenarios 2: ")
+    expect complaint(with_closures(text)).starts_with("scenarios 2: ")
   } else {
-    expect read_closures(text).scenarios[0].closed_roads == listed
+    expect read_files(with_closures(text)).scenarios[0].closed_roads == listed
   }
 }
 
-// Reads one shelter, whose row and header go on with these.
-fn read_limit(headings: Str, cells: Str, with_limits: Bool = true) -> Region {
-  read(
-    "road,from,to,km\nQuay,Dock,Hill,1",
-    "shelter,place,standard,accessible,powered,both,pets,{headings}\nHall,Hill,1,0,0,0,0,{cells}",
-    "household,place,standard,accessible,powered,both,pets",
-    "scenario,closed_road\ncalm,",
-    with_limits,
-  )
+// One shelter, whose header and row go on with these.
+fn with_columns(headings: Str, cells: Str) -> Files {
+  from_lines(shelters: "Hall,Hill,1,0,0,0,0,{cells}", more_headings: ",{headings}")
 }
 
 test "a shelter has a limit on extra beds only if there's a column for it" {
-  expect read_limit("max_extra_beds", "0").shelters[0].max_extra_beds == 0
-  expect read_limit("note, Max_Extra_Beds", "x, 12").shelters[0].max_extra_beds == 12
-  expect read_limit("note", "12").shelters[0].max_extra_beds is none
+  expect read_files(with_columns("max_extra_beds", "0")).shelters[0].max_extra_beds == 0
+  expect read_files(with_columns("note, Max_Extra_Beds", "x, 12")).shelters[0].max_extra_beds == 12
+  expect read_files(with_columns("note", "12")).shelters[0].max_extra_beds is none
 }
 
 test "a bad limit is refused like any other count, and so is a second one" {
   cell = each("", "-1", "1.5", "many", "4294967296")
-  expect complaint(() => read_limit("max_extra_beds", cell))
+  expect complaint(with_columns("max_extra_beds", cell))
     == "shelters 2: \"max_extra_beds\" must be a whole number from 0 to 4294967295, not \"{cell}\""
-  expect complaint(() => read_limit("max_extra_beds,max_extra_beds", "1,1"))
+  expect complaint(with_columns("max_extra_beds,max_extra_beds", "1,1"))
     == `shelters 1: two columns are named "max_extra_beds"`
 }
 
@@ -232,7 +217,8 @@ test "limits are ignored unless they're asked for" {
     ("max_extra_beds,max_extra_beds", "1,many"),
   )
 
-  expect read_limit(headings, cells, with_limits: false) == read_limit("note", "")
+  expect read_files(with_columns(headings, cells), with_limits: false)
+    == read_files(with_columns("note", ""))
 }
 
 // Types a heading again, in any case, and with anything or nothing to part its words.
@@ -250,32 +236,35 @@ fn reworded(edit rng: random.Rng, heading: Str) -> Text {
   text
 }
 
-// Reads a region from files that have every column, with each heading as `typed` gives it.
-fn read_headed(typed: fn(Str) -> Text) -> Region {
-  counts = "place,standard,accessible,powered,both,pets"
-  headers = [
-    "road,from,to,km",
-    "shelter,{counts},max_extra_beds",
-    "household,{counts}",
-    "scenario,closed_road",
-  ].map(header => header.split(',').map(heading => typed(heading)).join(","))
-  read(
-    "{headers[0]}\nQuay,Dock,Hill,1",
-    "{headers[1]}\nHall,Hill,1,2,3,4,5,6",
-    "{headers[2]}\nAsh,Dock,5,4,3,2,1",
-    "{headers[3]}\nflood,Quay",
-    with_limits: true,
-  )
+// Rewords each heading of one file.
+fn with_reworded_header(edit rng: random.Rng, text: Str) -> Text {
+  (header, rows) = text.cut('\n')
+  "{header.split(',').map(heading => reworded(edit rng, heading)).join(",")}\n{rows else ""}"
 }
 
 test "every column is read, whatever its heading's case, spaces, hyphens and underscores" (
   seed: u64,
 ) {
   var rng = random.new(seed)
-  expect read_headed(heading => reworded(edit rng, heading)) == read_headed(heading => copy heading)
+  usual = from_lines(
+    roads: "Quay,Dock,Hill,1",
+    shelters: "Hall,Hill,1,2,3,4,5,6",
+    households: "Ash,Dock,5,4,3,2,1",
+    scenarios: "flood,Quay",
+    more_headings: limit_heading,
+  )
+
+  typed = Files {
+    roads: with_reworded_header(edit rng, usual.roads),
+    shelters: with_reworded_header(edit rng, usual.shelters),
+    households: with_reworded_header(edit rng, usual.households),
+    scenarios: with_reworded_header(edit rng, usual.scenarios),
+  }
+
+  expect read_files(typed) == read_files(usual)
 
   twice = "{reworded(edit rng, limit_column)},{reworded(edit rng, limit_column)}"
-  expect complaint(() => read_limit(twice, "1,1"))
+  expect complaint(with_columns(twice, "1,1"))
     == `shelters 1: two columns are named "max_extra_beds"`
 }
 
@@ -287,13 +276,15 @@ test "no column that looks like more closed roads is ignored" (seed: u64) {
 
   // It's refused at the header's line, whatever the rows have.
   rows = each("", "A,A,A", "A")
-  expect complaint(() => read_closures("\n{headings.join(",")}\n{rows}"))
+  expect complaint(with_closures("\n{headings.join(",")}\n{rows}"))
     == "scenarios 2: \"{unicode.trim(further)}\" wouldn't be read; each closed road needs its own row"
 }
 
 test "other headings are still ignored, and only the scenarios file has closed roads" {
   heading = each("closed", "road_closed", "why closed_road", "scenario_2", "-", "_")
-  expect read_closures("scenario,closed_road,{heading}\nflood,A,B").scenarios[0].closed_roads
-    == Set.of([0])
-  expect read_limit("closed_road_2,max_extra_beds_2", "x,1") == read_limit("note", "")
+  expect read_files(
+    with_closures("scenario,closed_road,{heading}\nflood,A,B")
+  ).scenarios[0].closed_roads == Set.of([0])
+  expect read_files(with_columns("closed_road_2,max_extra_beds_2", "x,1"))
+    == read_files(with_columns("note", ""))
 }
