@@ -2,11 +2,11 @@
 # However a county's special beds and pet spaces are shared out, the built program, $PROGRAM, has to
 # find its supplies for 20 storms in half a minute. Run this in an empty folder, on an idle machine.
 set -eu
-size=$(dirname "$0")/../test/size.sh
+tests=$(dirname "$0")/../test
 
 # Usage: check HOUSEHOLDS SHELTERS GRID_SIDE MEDICAL_SHELTERS PET_SHELTERS [LIMIT [OPTION]]
 check() {
-  sh "$size" "$1" "$2" "$3" > /dev/null
+  sh "$tests/size.sh" "$1" "$2" "$3" > /dev/null
   awk -F, -v OFS=, -v homes="$1" -v all="$2" -v medical="$4" -v kennels="$5" -v limit="${6:-}" '
     NR > 1 {
       m = NR - 1 <= medical ? homes / medical / 100 : 0
@@ -15,8 +15,7 @@ check() {
     }
     limit != "" { $8 = NR > 1 ? limit : "max_extra_beds" }
     { print }' shelters.csv > arranged.csv
-  awk -F, 'NR == 1 { print "scenario,closed_road"; next } { print "storm" NR % 20 "," $1 }' \
-    roads.csv > storms.csv
+  sh "$tests/storms.sh"
 
   start=$(date +%s)
   timeout 30 "$PROGRAM" --supplies ${7:-} roads.csv arranged.csv households.csv storms.csv > report \

@@ -6,8 +6,7 @@ set -eu
 sh "$(dirname "$0")/size.sh" 3000 60 30 > /dev/null
 awk -F, -v OFS=, 'NR>1 {m=NR==2; $3=150; $4=480*m; $5=300*m; $6=90*m; $7=1200*(NR==3)} 1' \
   shelters.csv > few.csv
-awk -F, 'NR==1 {print "scenario,closed_road"; next} {print "storm" NR%20 "," $1}' \
-  roads.csv > storms.csv
+sh "$(dirname "$0")/storms.sh"
 
 start=$(date +%s)
 timeout 120 "$PROGRAM" --supplies roads.csv few.csv households.csv storms.csv > report
