@@ -71,7 +71,7 @@ fn pets_text(pets: Int) -> Text {
 }
 
 fn bedding_text(bedding: Bedding) -> Text {
-  lent = amounts_text([
+  better_than_needed = amounts_text([
     (bedding.accessible_in_both, "accessible+powered in place of accessible"),
     (bedding.powered_in_both, "accessible+powered in place of powered"),
     (bedding.standard_in_accessible, "accessible in place of standard"),
@@ -79,7 +79,7 @@ fn bedding_text(bedding: Bedding) -> Text {
     (bedding.standard_in_both, "accessible+powered in place of standard"),
   ])
 
-  parts = [counts_text(bedding.exact), lent]
+  parts = [counts_text(bedding.exact), better_than_needed]
   parts.filter(part => not part.is_empty()).join(", ") + pets_text(bedding.exact.pets)
 }
 

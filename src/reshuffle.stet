@@ -274,7 +274,9 @@ fn Search.send_away(edit self, people: Counts, from: Int, start: Int, effort: Ef
     return false
   }
 
-  // Most of a long search ends here, and the loop below would only count its steps.
+  // Most of a long search ends at a dead end, where the loop below would only count its steps and
+  // perhaps set `was_cut_short`. That decides between giving up and finding that there's no room,
+  // so the loop is only skipped once it's set.
   if @was_cut_short and @is_dead_end(people, from, effort) {
     @steps_left -= @neighbors[from].size
     return false

@@ -1,4 +1,7 @@
-// NOTES.md's rules for a whole plan, which the audit is proved to enforce. None of this runs.
+// NOTES.md's rules for a whole plan and for a list of supplies. None of this runs.
+//
+// The audit is proved to enforce those in `are_kept`, and rule 11. Rules 12 to 14 need no audit,
+// since they're proved of the code in `supplies` that makes the list.
 
 import ./beds { Bedding, Counts, Resource }
 import ./plan { Outcome, Plan, Refusal }

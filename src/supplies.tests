@@ -172,7 +172,8 @@ test "planning ahead never changes the list" (seed: u64) {
   expect find(region, plans, pack: 2).list == list_for(region, pack: 2)
 }
 
-// The rest is a slow model of the list, from the ticket's words. Only the plans are the program's.
+// The rest is a slow model of the list as README.md describes it, for regions too small to hurry.
+// Only the plans are the program's.
 
 fn beds_in(counts: Counts) -> Int {
   counts.standard + counts.accessible + counts.powered + counts.both
