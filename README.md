@@ -135,17 +135,21 @@ fit, it means with nobody moved to another shelter.
 that a plan is only printed or counted if it keeps [these rules](src/rules.stet):
 - Each route runs along open roads from home to shelter, and is as long as it says.
 - A household that's turned away fits no shelter that it can reach. If it has needs, it wouldn't fit
-  even if every household without needs left.
+  even if every household without needs left. If all its members have needs, it wouldn't fit even if
+  every lent bed were handed back.
 - One that's cut off has no open route to a shelter. Any other that's unplaced has a true reason for
   each shelter that it can reach, and the note only counts those who were turned away.
-- With the supplies added, a household is only turned away if every shelter in its reach would need
-  more beds than its limit allows.
 
-**The rest is only tested,** on fixed cases and random regions, and against slow models. That includes
-reading the files, the printed text, the three rounds, finding room that takes moves, and whom the
-note names. So are the shortest routes, the choice of the nearest shelter, and that a reason names
-all that's lacking. For supplies, it includes each shelter's room, the order of additions, the hurry,
-and that adding the list to the file gives what the report shows.
+Plans with the supplies added get one more check. It's proved to pass only if each shelter in reach of
+a household that's turned away would need more beds than its limit allows.
+
+**The rest is only tested,** on fixed cases and random regions, and against slow models:
+- Reading the files, and the printed text, including whom the note names.
+- The three rounds, and moving households to make room or to free special beds.
+- That routes are the shortest, and that a household gets the nearest shelter with room.
+- That a reason names all that's lacking, and only shelters that are in reach.
+- For supplies, each shelter's room, the order of additions, the hurry, and that adding the list to
+  the file gives what the report shows.
 
 ## How long it takes
 A city of 100,000 households, 200 shelters and 90,000 junctions takes 5 to 6 seconds a scenario, in
@@ -153,7 +157,8 @@ A city of 100,000 households, 200 shelters and 90,000 junctions takes 5 to 6 sec
 differ, where 2,000 of them and 200 shelters take about 20 seconds.
 
 `--supplies` plans each scenario several times, and prints nothing until the end. Such a crowd of
-only 200 takes it about a minute. These times are on four cores, and a fast machine may halve them:
+only 200 takes it about a minute. With up to 25,000 households, it plans as many as four scenarios at
+once. These times are on four cores, and a fast machine may halve them:
 
 | Households | Scenarios | Special beds and pet spaces | Time |
 |-|-|-|-|
